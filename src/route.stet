@@ -1,0 +1,96 @@
+// A way through a recording, as the pieces of it that are played one after another.
+
+import ./grid { Grid }
+
+// A place where the music can go on from elsewhere in the recording.
+pub data Jump {
+  // The beat that was due.
+  from: Size,
+  // The beat that's played in its place.
+  to: Size,
+  // How unlike the bars around the two beats sound. It's 0 if they sound the same.
+  difference: F32,
+}
+
+// A stretch of the recording that's played straight through. All four numbers count frames.
+pub data Piece {
+  // Where it starts in the longer tune.
+  start: Size,
+  // Where it starts in the recording.
+  source: Size,
+  // How long it is.
+  frames: Size,
+  // How much of its end is crossfaded with what leads up to the next piece.
+  fade: Size,
+}
+
+// A planned way through a recording.
+pub type Route { grid: Grid, pub readonly jumps: List<Jump>, pub readonly pieces: List<Piece> }
+  claim @pieces.size == @jumps.size + 1
+  claim every piece in @pieces { is_inside(piece, @grid) }
+  // **Count** and **whole phrases.** One piece only gives way to the next by a jump that keeps
+  // them.
+  claim every jump in @jumps { @grid.keeps_count(jump.from, jump.to) }
+  claim every k in 0..@jumps.size { joins(@pieces[k], @jumps[k], @pieces[k + 1], @grid) }
+  // **Opening and ending.**
+  claim opens(@pieces[0], @grid) and closes(@pieces[@jumps.size], @grid)
+
+spec fn is_inside(piece: Piece, grid: Grid) -> Bool {
+  piece.frames > 0 and piece.fade <= piece.frames and piece.source + piece.frames <= grid.frames
+}
+
+spec fn joins(before: Piece, jump: Jump, after: Piece, grid: Grid) -> Bool {
+  jump.from < grid.beats.size
+    and jump.to < grid.beats.size
+    and before.source + before.frames == grid.beats[jump.from]
+    and after.source == grid.beats[jump.to]
+    and after.start == before.start + before.frames
+    and before.fade <= after.source
+}
+
+spec fn opens(piece: Piece, grid: Grid) -> Bool {
+  piece.start == 0 and piece.source == 0 and piece.frames - piece.fade >= grid.opening_end()
+}
+
+spec fn closes(piece: Piece, grid: Grid) -> Bool {
+  piece.source <= grid.ending_start()
+    and piece.source + piece.frames == grid.frames
+    and piece.fade == 0
+}
+
+// Plays from the start of the recording to its end, taking each jump in turn.
+pub fn Route.new(grid: Grid, jumps: [Jump], longest_fade: Size) -> Route {
+  proved require every jump in jumps { grid.allows(jump.from, jump.to) }
+  require every k in 1..jumps.size { jumps[k - 1].to < jumps[k].from }
+  claim identical(result.jumps, jumps) and result.grid == grid
+  claim every piece in result.pieces { piece.fade <= longest_fade }
+
+  var pieces = List<Piece>(), start: Size = 0, source: Size = 0
+  for jump in jumps {
+    frames = grid.beats[jump.from] - source
+
+    // The fade is over when the beat falls, so that its attack is heard once and at full strength.
+    fade = min(longest_fade, min(lead_in(grid, jump.from), lead_in(grid, jump.to)))
+    pieces.push(Piece { start, source, frames, fade })
+    start += frames
+    source = grid.beats[jump.to]
+  }
+
+  pieces.push(Piece { start, source, frames: grid.frames - source, fade: 0 })
+  Route { grid, jumps, pieces }
+}
+
+// The length of the beat before this one.
+fn lead_in(grid: Grid, beat: Size) -> Size { grid.beats[beat] - grid.beats[beat - 1] }
+
+// The length of the longer tune.
+export fn Route.frames(self) -> Size {
+  last = @pieces[@pieces.size - 1]
+  last.start + last.frames
+}
+
+// The jumps that are taken, in order. Jump k leads from piece k to piece k + 1.
+export fn Route.list_jumps(self) -> List<Jump> { @jumps }
+
+// The pieces that are played, in order. They tell the player where each of its marks will fall.
+export fn Route.list_pieces(self) -> List<Piece> { @pieces }
