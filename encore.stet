@@ -7,3 +7,4 @@ pub type BadMarks = grid.BadMarks
 pub type Jump = route.Jump
 pub type Piece = route.Piece
 pub type Route = route.Route
+pub type BadBuffer = route.BadBuffer

@@ -1,6 +1,11 @@
 // A way through a recording, as the pieces of it that are played one after another.
 
+part render
+
 import ./grid { Grid }
+
+// How many samples a frame has. A WAV file can hold no more.
+pub type Channels = Int where 1 <= it <= 65_535
 
 // A place where the music can go on from elsewhere in the recording.
 pub data Jump {
@@ -25,13 +30,22 @@ pub data Piece {
 }
 
 // A planned way through a recording.
-pub type Route { grid: Grid, pub readonly jumps: List<Jump>, pub readonly pieces: List<Piece> }
+pub type Route {
+  grid: Grid,
+  channels: Channels,
+  pub readonly jumps: List<Jump>,
+  pub readonly pieces: List<Piece>,
+}
   claim @pieces.size == @jumps.size + 1
   claim every piece in @pieces { is_inside(piece, @grid) }
   // **Count** and **whole phrases.** One piece only gives way to the next by a jump that keeps
   // them.
   claim every jump in @jumps { @grid.keeps_count(jump.from, jump.to) }
   claim every k in 0..@jumps.size { joins(@pieces[k], @jumps[k], @pieces[k + 1], @grid) }
+  // The pieces never overlap.
+  claim every k in 0..@pieces.size {
+    every j in 0..k { @pieces[j].start + @pieces[j].frames <= @pieces[k].start }
+  }
   // **Opening and ending.**
   claim opens(@pieces[0], @grid) and closes(@pieces[@jumps.size], @grid)
 
@@ -59,10 +73,10 @@ spec fn closes(piece: Piece, grid: Grid) -> Bool {
 }
 
 // Plays from the start of the recording to its end, taking each jump in turn.
-pub fn Route.new(grid: Grid, jumps: [Jump], longest_fade: Size) -> Route {
+pub fn Route.new(grid: Grid, channels: Channels, jumps: [Jump], longest_fade: Size) -> Route {
   proved require every jump in jumps { grid.allows(jump.from, jump.to) }
   require every k in 1..jumps.size { jumps[k - 1].to < jumps[k].from }
-  claim identical(result.jumps, jumps) and result.grid == grid
+  claim identical(result.jumps, jumps) and result.grid == grid and result.channels == channels
   claim every piece in result.pieces { piece.fade <= longest_fade }
 
   var pieces = List<Piece>(), start: Size = 0, source: Size = 0
@@ -77,7 +91,7 @@ pub fn Route.new(grid: Grid, jumps: [Jump], longest_fade: Size) -> Route {
   }
 
   pieces.push(Piece { start, source, frames: grid.frames - source, fade: 0 })
-  Route { grid, jumps, pieces }
+  Route { grid, channels, jumps, pieces }
 }
 
 // The length of the beat before this one.

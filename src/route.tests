@@ -1,8 +1,13 @@
 // Four phrases of two beats. Each beat is 10 frames long, apart from beat 2, which has 3.
 fn small_grid() -> Grid { Grid.new(80, [5, 15, 25, 28, 38, 48, 58, 68], [0, 2, 4, 6]) }
 
-fn through(jumps: [(Size, Size)]) -> Route {
-  Route.new(small_grid(), jumps.map(((from, to)) => Jump { from, to, difference: 0.0 }), 4)
+fn through(jumps: [(Size, Size)], channels: Channels = 1) -> Route {
+  Route.new(
+    small_grid(),
+    channels,
+    jumps.map(((from, to)) => Jump { from, to, difference: 0.0 }),
+    4,
+  )
 }
 
 test "with no jumps, the recording is one piece" {
@@ -23,4 +28,97 @@ test "jumps back and ahead cut the recording on their beats" {
 
 test "a fade is no longer than the beat before either end of its jump" {
   expect through([each((5, 3), (3, 5))]).pieces[0].fade == 3
+}
+
+// Each sample is its own position, so the output shows where it came from.
+fn ramp(size: Size) -> List<F32> { List.filled_by(size, at => F32(at)) }
+
+fn render_all(route: Route, samples: [F32]) -> List<F32> {
+  var buffer = List.filled(route.frames() * route.channels, F32(-1))
+  expect route.render(samples, 0, edit buffer) == route.frames()
+  buffer
+}
+
+test "a jump fades over in even steps, and lands on its beat" {
+  output = render_all(through([(6, 2)]), ramp(80))
+
+  expect output[..54] == ramp(54)
+  expect output[54..58] == [47.4, 41.8, 36.2, 30.6]
+  expect output[58..] == ramp(80)[25..]
+}
+
+test "a fade between equal sounds changes nothing, however loud they are" {
+  level = each(F32(1), F32(-0.3), F32.max_value())
+  expect render_all(through([(6, 2), (4, 6)]), List.filled(80, level)).all(x => x == level)
+}
+
+// Plays the marks one frame at a time, without the route's pieces.
+fn plain_render(jumps: [(Size, Size)], samples: [F32], channels: Int) -> List<F32> {
+  beats = small_grid().beats
+  var output = List<F32>(), frame = 0
+  for (from, to) in jumps {
+    fade = min(4, min(beats[from] - beats[from - 1], beats[to] - beats[to - 1]))
+    while frame < beats[from] {
+      left = beats[from] - frame
+      for channel in 0..channels {
+        here = samples[frame * channels + channel]
+        if left > fade {
+          output.push(here)
+          continue
+        }
+
+        there = samples[(beats[to] - left) * channels + channel]
+        output.push((here * F32(left) + there * F32(fade + 1 - left)) / F32(fade + 1))
+      }
+
+      frame += 1
+    }
+
+    frame = beats[to]
+  }
+
+  output + samples[frame * channels..]
+}
+
+type Few = Int where 1 <= it <= 3
+type Beat = Int where 0 <= it < 8
+
+test "any route, in blocks of any size, matches a plain player" (
+  wishes: List<(Beat, Beat)>,
+  channels: Few,
+  block: u8,
+) {
+  var jumps: List<(Size, Size)> = [(3, 1)]
+  for (from, to) in wishes {
+    if small_grid().allows(from, to) and jumps[jumps.size - 1].1 < from { jumps.push((from, to)) }
+  }
+
+  route = through(jumps, channels)
+  samples = ramp(80 * channels)
+  var output = List<F32>()
+  loop {
+    var buffer = List.filled((Int(block) + 1) * channels, F32(-1))
+    written = route.render(samples, output.size / channels, edit buffer) * channels
+    expect buffer[written..].all(x => x == -1.0)
+    if written == 0 { break }
+    output.extend(buffer[..written])
+  }
+
+  expected = plain_render(jumps, samples, channels)
+  expect output == render_all(route, samples)
+  expect output.size == expected.size
+  for at, sample in output { expect (sample - expected[at]).abs() < 0.001 }
+}
+
+test "nothing is written past the end" {
+  var buffer = [F32(-1); 4]
+  expect through([]).render(ramp(80), each(80, 81, 1 << 56), edit buffer) == 0
+  expect buffer == [F32(-1); 4]
+}
+
+test "other samples, and a buffer with part of a frame, are refused" {
+  var buffer = [F32(-1); 3]
+  expect through([], 2).render(ramp(80), 0, edit buffer[..2]) fails :other_recording
+  expect through([], 2).render(ramp(160), 0, edit buffer) fails :partial_frame
+  expect buffer == [F32(-1); 3]
 }
