@@ -1,0 +1,31 @@
+// A tiny band, which plays recordings for the tests.
+
+import math { tau }
+
+pub const rate = 4_000
+
+// One beat of a major chord, whose root is in semitones above the A at 220 Hz. `bright` is the
+// strength of the overtone two octaves up, which changes the tone color but not the harmony.
+pub data Chord { root: Int, bright: F64 = 0.0, level: F64 = 0.1, frames: Size = 1_000 }
+
+// A recording in one channel, and the frame on which each beat falls.
+pub data Take { samples: List<F32> = [], beats: List<Size> = [] }
+
+pub fn play(chords: [Chord]) -> Take {
+  var played = Take {}
+  for chord in chords {
+    played.beats.push(played.samples.size)
+    speeds = [0, 4, 7].map(step => tau * 220.0 * (F64(chord.root + step) / 12.0).exp2() / F64(rate))
+    for at in 0..chord.frames {
+      var sum = 0.0
+      for speed in speeds {
+        sum += (speed * F64(at)).sin() + chord.bright * (4.0 * speed * F64(at)).sin()
+      }
+
+      swell = (tau / 2.0 * F64(at) / F64(chord.frames)).sin()
+      played.samples.push(F32(chord.level * swell * sum))
+    }
+  }
+
+  played
+}

@@ -1,0 +1,203 @@
+// Describes how each beat sounds, by its harmony and its tone color.
+
+import arrays
+import math { pi }
+
+import ./fourier { Transform }
+import ./grid { Grid }
+import ./route { Channels }
+
+// Frames in a second.
+pub type SampleRate = u32 where it > 0
+
+const pitch_classes = 12
+const bands = 16
+
+// Harmony is heard in the four octaves from the A at 110 Hz. Lower notes are too close together to
+// tell apart within a beat, and higher up there's little but overtones and cymbals.
+const lowest_note = 110.0
+const notes = 4 * pitch_classes
+
+// Tone color is heard up to here, in Hz. Old records have only hiss above it.
+const highest_tone = 10_000.0
+
+// Anything with less than this share of an average beat's power, which is 50 dB down, is silence.
+const silence = 1e-5
+
+// A change of this many decibels in every band counts as much as an unrelated chord.
+const unrelated_decibels = 12.0
+
+// A beat whose pitch classes stand out less than this, as a drum's do, has no clear harmony. The
+// scale runs from 0, where they're all equal, to nearly 1 for a single note.
+const clear_harmony = 0.3
+
+// Both parts are scaled so that the squared distance between unrelated beats is about 1.
+pub type Sound {
+  // How far each pitch class stands out from the rest.
+  harmony: [F32; pitch_classes],
+  // The level in each band, from bass to treble.
+  tone: [F32; bands],
+}
+
+// How unlike two beats sound: 0 if they're the same, and 1 or more if they're unrelated.
+pub fn Sound.difference(self, other: Sound) -> F32 {
+  squared_distance(@harmony, other.harmony) + squared_distance(@tone, other.tone)
+}
+
+fn squared_distance(a: [F32], b: [F32]) -> F32 {
+  math.sum_of_pairs(a, b, (x, y) => (x - y) * (x - y))
+}
+
+// Describes each beat but the last, whose end isn't marked. The samples have to be finite.
+pub fn describe_beats(
+  samples: [F32],
+  channels: Channels,
+  rate: SampleRate,
+  grid: Grid,
+) -> List<Sound> {
+  require samples.size == grid.frames * channels
+
+  var meter = Meter.new(rate, grid.frames, peak(samples)), powers = List<Power>()
+  for beat in 1..grid.beats.size {
+    powers.push(meter.measure(samples, channels, grid.beats[beat - 1], grid.beats[beat]))
+  }
+
+  // Levels are relative to the whole tune, so how loud it was mastered makes no difference.
+  average = math.sum_of(powers, power => math.sum(power.bands)) / F64(max(powers.size, 1))
+  floor = average * silence + F64.smallest_normal()
+  powers.map(power => Sound { harmony: harmony_of(power, floor), tone: tone_of(power, floor) })
+}
+
+// The bits of floats without their signs are in the order of their sizes, and compare faster.
+simd fn peak(samples: [F32]) -> F32 {
+  var highest: u32 = 0
+  for sample in samples { highest = max(highest, sample.bits() & 0x7fff_ffff) }
+  F32.from_bits(highest)
+}
+
+fn harmony_of(power: Power, floor: F64) -> [F32; pitch_classes] {
+  var strengths = [0.0; pitch_classes]
+  for note, amount in power.notes { strengths[note % pitch_classes] += (amount + floor).sqrt() }
+
+  // What all the classes share is noise, and would make any two chords look alike.
+  mean = math.sum(strengths) / F64(pitch_classes)
+  spread = math.sum_of(strengths, strength => (strength - mean) * (strength - mean))
+  scale = (2.0 * max(spread, clear_harmony * clear_harmony * math.dot(strengths, strengths))).sqrt()
+  arrays.map(strengths, strength => F32((strength - mean) / scale))
+}
+
+fn tone_of(power: Power, floor: F64) -> [F32; bands] {
+  scale = unrelated_decibels * F64(bands).sqrt()
+  arrays.map(power.bands, amount => F32(10.0 * (1.0 + amount / floor).log10() / scale))
+}
+
+// A beat's mean power, in each semitone and in each band.
+data Power { notes: [F64; notes] = [0.0; notes], bands: [F64; bands] = [0.0; bands] }
+
+// The note and the band that one of the transform's slots belongs to.
+data Slot { note: u8?, band: u8? }
+
+type Meter {
+  transform: Transform,
+  // A Hann window, which also brings the samples within 1, so that their squares can't overflow.
+  window: List<F32>,
+  slots: List<Slot>,
+  real: List<F32>,
+  imaginary: List<F32>,
+  power: List<F32>,
+}
+
+fn Meter.new(rate: SampleRate, frames: Size, peak: F32) -> Meter {
+  // A window of at least an eighth of a second tells notes apart, roughly so in the bass, and fits
+  // in a fast beat. One that's longer than the whole recording would only waste memory.
+  var bits: fourier.Bits = 2
+  while (1 << bits) < min(Int(rate) / 8, frames) { bits += 1 }
+
+  transform = Transform.new(bits)
+  size = transform.size()
+  gain = 1.0 / F64(max(peak, F32.smallest_normal()))
+  window = List.filled_by(size, at => F32(gain * (pi * (F64(at) + 0.5) / F64(size)).sin().powi(2)))
+  slots = List.filled_by(size, slot => {
+    slot_at(F64(transform.cycles(slot)) * F64(rate) / F64(size), rate)
+  })
+
+  zeros = List.filled(size, F32(0))
+  Meter { transform, window, slots, real: zeros, imaginary: zeros, power: zeros }
+}
+
+fn slot_at(hertz: F64, rate: SampleRate) -> Slot {
+  // A constant offset can't be heard.
+  if hertz == 0.0 { return Slot { note: none, band: none } }
+
+  note = (F64(pitch_classes) * (hertz / lowest_note).log2()).round()
+  band = (F64(bands) * mel(hertz) / mel(min(highest_tone, F64(rate) / 2.0))).floor()
+  Slot {
+    note: note.to_int(0, notes - 1).map(n => u8(n)),
+    band: band.to_int(0, bands - 1).map(n => u8(n)),
+  }
+}
+
+// A scale on which equal steps sound equally wide.
+fn mel(hertz: F64) -> F64 { (1.0 + hertz / 700.0).ln() }
+
+// Measures the frames from `start` up to `end`, through windows that overlap by at least half.
+// Each channel is measured by itself, since in a mix of them some sounds could cancel out.
+fn Meter.measure(edit self, samples: [F32], channels: Channels, start: Size, end: Size) -> Power {
+  size = @window.size
+  windows = (end - start).ceil_div(size / 2)
+  step = (end - start) / windows
+
+  // A signal is one channel in one window, and each transform takes two.
+  signals = windows * channels
+  first = start + step / 2 - size / 2
+  @power.fill(0.0)
+  for signal in 0..signals by 2 {
+    cut_out(
+      samples,
+      channels,
+      first + signal / channels * step,
+      signal % channels,
+      @window,
+      edit @real,
+    )
+    next = signal + 1
+    if next < signals {
+      cut_out(
+        samples,
+        channels,
+        first + next / channels * step,
+        next % channels,
+        @window,
+        edit @imaginary,
+      )
+    } else {
+      @imaginary.fill(0.0)
+    }
+
+    @transform.add_power(edit @real, edit @imaginary, edit @power)
+  }
+
+  var total = Power {}
+  share = 1.0 / F64(signals)
+  for at, slot in @slots {
+    if slot.note is some(note) { total.notes[note] += F64(@power[at]) * share }
+    if slot.band is some(band) { total.bands[band] += F64(@power[at]) * share }
+  }
+
+  total
+}
+
+// Copies one channel through the window, from frame `first` on. Outside the recording it's silent.
+fn cut_out(
+  samples: [F32],
+  channels: Channels,
+  first: Int,
+  channel: Size,
+  window: [F32],
+  edit out: [F32],
+) {
+  out.fill(0.0)
+  for at in max(-first, 0)..min(out.size, samples.size / channels - first) {
+    out[at] = samples[(first + at) * channels + channel] * window[at]
+  }
+}

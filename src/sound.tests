@@ -1,0 +1,75 @@
+import random
+
+import ./band { Chord }
+
+fn describe(samples: [F32], beats: [Size], channels: Channels = 1) -> List<Sound> {
+  describe_beats(samples, channels, band.rate, Grid.new(samples.size / channels, beats, [0]))
+}
+
+fn hear(a: Chord, b: Chord) -> (Sound, Sound) {
+  rest = Chord { root: 0, level: 0.0 }
+  played = band.play([rest, a, rest, b, rest])
+  sounds = describe(played.samples, played.beats)
+  (sounds[1], sounds[3])
+}
+
+const a_major = Chord { root: 0 }
+
+// A low note spills a little into its neighbors, so those may be above the average too.
+test "a chord's own notes are its three strongest" {
+  root = each(0..12)
+  (sound, _) = hear(Chord { root }, a_major)
+  third_strongest = sound.harmony.sorted_by(strength => -strength)[2]
+  for note, strength in sound.harmony {
+    expect (strength >= third_strongest) == [0, 4, 7].has((note - root).floor_mod(12))
+  }
+}
+
+test "a chord sounds like itself, even at another tempo" {
+  (a, b) = hear(a_major, Chord { ..a_major, frames: each(900, 1_000, 1_100) })
+  expect a.difference(b) < 0.01
+}
+
+test "another chord differs in harmony" {
+  (a, b) = hear(a_major, Chord { root: each(1, 2, 5, 6, 7) })
+  expect squared_distance(a.harmony, b.harmony) > 0.6
+}
+
+test "a brighter or a louder chord differs in tone color alone" {
+  (a, b) = hear(a_major, each(Chord { ..a_major, bright: 1.0 }, Chord { ..a_major, level: 1.0 }))
+  expect squared_distance(a.harmony, b.harmony) < 0.05
+  expect squared_distance(a.tone, b.tone) > 0.4
+}
+
+test "two beats of noise sound alike, though their pitches are random" {
+  var rng = random.new(1)
+  sounds = describe(List.filled_by(4_000, _ => F32(rng.float() - 0.5)), [1_000, 2_000, 3_000])
+  expect sounds[0].difference(sounds[1]) < 0.2
+}
+
+test "neither the recording's level nor channels that cancel out make a difference" {
+  played = band.play([a_major, Chord { root: 5 }, a_major])
+  gain = each(F32(1), F32(1e-30), F32(1e38))
+  stereo = played.samples.flat_map(sample => [sample * gain, -sample * gain])
+
+  expected = describe(played.samples, played.beats)
+  for beat, sound in describe(stereo, played.beats, 2) {
+    expect sound.difference(expected[beat]) < 1e-6
+  }
+}
+
+test "silence sounds like silence" {
+  sounds = describe(List.filled(3_000, F32(0)), [0, 1_000, 2_000])
+  expect sounds[0].difference(sounds[1]) == 0.0
+}
+
+test "any finite samples at any rate can be compared" (
+  first: [F32; 6],
+  rest: List<F32>,
+  rate: SampleRate,
+) {
+  samples =
+    (first[..] + rest).map(sample => if sample.is_finite() { sample } else { F32.max_value() })
+  sounds = describe_beats(samples, 1, rate, Grid.new(samples.size, [0, 1, samples.size - 1], [0]))
+  expect sounds[0].difference(sounds[1]).is_finite()
+}
