@@ -29,3 +29,25 @@ pub fn play(chords: [Chord]) -> Take {
 
   played
 }
+
+// Plays a phrase of eight beats for each letter. A capital is the same phrase with a brighter
+// sound.
+pub fn play_form(form: Str) -> Take {
+  var chords = List<Chord>()
+  for letter in form.bytes {
+    roots = match letter.lower_ascii() {
+      'a' => [0, 0, 5, 5, 0, 0, 7, 7]
+      'b' => [2, 2, 9, 9, 4, 4, 11, 11]
+      // This one has the chords of `a` in all but its first and last beats.
+      'c' => [6, 0, 5, 5, 0, 0, 7, 1]
+      else => [3, 3, 8, 8, 10, 10, 6, 6]
+    }
+
+    bright = if letter == letter.lower_ascii() { 0.0 } else { 2.0 }
+    for root in roots { chords.push(Chord { root, bright }) }
+  }
+
+  play(chords)
+}
+
+pub fn Take.phrase_starts(self) -> List<Size> { List.filled_by(@beats.size / 8, at => at * 8) }

@@ -24,6 +24,10 @@ const highest_tone = 10_000.0
 // Anything with less than this share of an average beat's power, which is 50 dB down, is silence.
 const silence = 1e-5
 
+// A band hides anything in the next one that has less than this share of its power. Without that, a
+// melody that steps into an empty band would count as a wholly different tone color.
+const masking = 0.1
+
 // A change of this many decibels in every band counts as much as an unrelated chord.
 const unrelated_decibels = 12.0
 
@@ -87,8 +91,14 @@ fn harmony_of(power: Power, floor: F64) -> [F32; pitch_classes] {
 }
 
 fn tone_of(power: Power, floor: F64) -> [F32; bands] {
+  var heard = power.bands
+  for band in 1..bands { heard[band] = max(heard[band], heard[band - 1] * masking) }
+  for band in reverse 1..bands {
+    heard[band - 1] = max(heard[band - 1], heard[band] * masking)
+  }
+
   scale = unrelated_decibels * F64(bands).sqrt()
-  arrays.map(power.bands, amount => F32(10.0 * (1.0 + amount / floor).log10() / scale))
+  arrays.map(heard, amount => F32(10.0 * (1.0 + amount / floor).log10() / scale))
 }
 
 // A beat's mean power, in each semitone and in each band.

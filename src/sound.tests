@@ -35,6 +35,11 @@ test "another chord differs in harmony" {
   expect squared_distance(a.harmony, b.harmony) > 0.6
 }
 
+test "a nearby chord on the same instrument differs less in tone color than in harmony" {
+  (a, b) = hear(a_major, Chord { root: each(1, 2, 5, 6) })
+  expect squared_distance(a.tone, b.tone) < squared_distance(a.harmony, b.harmony)
+}
+
 test "a brighter or a louder chord differs in tone color alone" {
   (a, b) = hear(a_major, each(Chord { ..a_major, bright: 1.0 }, Chord { ..a_major, level: 1.0 }))
   expect squared_distance(a.harmony, b.harmony) < 0.05
