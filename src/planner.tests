@@ -1,0 +1,109 @@
+// At this rate a tick is 10 frames.
+const rate = 40
+
+// Six phrases of eight beats, each of which lasts 20 frames.
+fn steady() -> Grid {
+  Grid.new(960, List.filled_by(48, beat => beat * 20), [0, 8, 16, 24, 32, 40])
+}
+
+fn jump(from: Size, to: Size, difference: F32 = 0.0) -> Jump { Jump { from, to, difference } }
+
+test "a tune that's the right length already is left alone" {
+  expect choose_jumps(steady(), [jump(20, 12), jump(20, 28)], rate, 960, 200) == []
+}
+
+test "a tune is made longer by jumps back, and shorter by jumps ahead" {
+  jumps = [jump(20, 12), jump(20, 36)]
+  expect choose_jumps(steady(), jumps, rate, 1_440, 0) == [0, 0, 0]
+  expect choose_jumps(steady(), jumps, rate, 640, 0) == [1]
+  expect choose_jumps(steady(), jumps, rate, 800, 0) == [0, 1]
+}
+
+test "one long repeat is preferred to the same phrase four times" {
+  expect choose_jumps(steady(), [jump(20, 12), jump(36, 4, 0.2)], rate, 1_600, 0) == [1]
+}
+
+test "a smoother route is preferred to a nearer one, but only within the tolerance" {
+  jumps = [jump(20, 12, 0.3), jump(28, 12)]
+  expect choose_jumps(steady(), jumps, rate, 1_120, 160) == []
+  expect choose_jumps(steady(), jumps, rate, 1_150, 130) == [1]
+  expect choose_jumps(steady(), jumps, rate, 1_150, 129) == [0]
+}
+
+test "the search ends with the widest tolerance, and when no jump leads back" {
+  expect choose_jumps(steady(), [jump(36, 4)], rate, 2_240, 1 << 56) == [0, 0]
+  expect choose_jumps(steady(), [jump(20, 28)], rate, 1 << 56, 0) == []
+}
+
+test "beats that are far shorter than a tick can still be repeated" {
+  expect choose_jumps(steady(), [jump(36, 4)], 2_000, 2_880, 0) == [0, 0, 0]
+}
+
+// Tries every route of up to `longest` frames, and returns each one's length and cost.
+fn every_route(
+  grid: Grid,
+  jumps: [Jump],
+  earliest: Int,
+  frames: Int,
+  cost: F64,
+  longest: Int,
+) -> List<(Int, F64)> {
+  var routes = [(frames, cost)].map(route => route)
+  for next in jumps {
+    time = frames - (grid.frames - grid.beats[next.from])
+    if next.from < earliest or time > longest { continue }
+
+    length = frames + grid.beats[next.from] - grid.beats[next.to]
+    routes.append(
+      every_route(grid, jumps, next.to + 8, length, cost + 0.1 + F64(next.difference), longest)
+    )
+  }
+
+  routes
+}
+
+type Beat = Int where 0 <= it < 48
+type Wanted = Int where 0 <= it <= 1_300
+type Ticks = Int where 1 <= it <= 3
+
+// Beats here last whole ticks, so ways are only merged when they're due at exactly the same time.
+test "no route is better than the one chosen, even when the tempo changes" (
+  pairs: [(Beat, Beat, u8); 3],
+  tempos: [Ticks; 6],
+  wanted: Wanted,
+  tolerance: u8,
+) {
+  var beats = List<Size>(), end = 0
+  for beat in 0..48 {
+    beats.push(end)
+    end += 10 * tempos[beat / 8]
+  }
+
+  grid = Grid.new(end, beats, [0])
+  jumps = pairs.map(((from, to, difference)) => jump(from, to, F32(difference) / 512.0))
+
+  var frames = end, cost = 0.0, earliest = 0
+  for at in choose_jumps(grid, jumps, rate, wanted, tolerance) {
+    expect jumps[at].from >= earliest
+    earliest = jumps[at].to + 8
+    frames += beats[jumps[at].from] - beats[jumps[at].to]
+    cost += 0.1 + F64(jumps[at].difference)
+  }
+
+  miss = (frames - wanted).abs()
+  for (other_frames, other_cost) in every_route(
+    grid,
+    jumps,
+    0,
+    end,
+    0.0,
+    wanted + max(miss, tolerance),
+  ) {
+    other_miss = (other_frames - wanted).abs()
+    if miss > tolerance {
+      expect other_miss >= miss
+    } else if other_miss <= tolerance {
+      expect other_cost + F64(other_miss) / 2_000.0 > cost + F64(miss) / 2_000.0 - 1e-9
+    }
+  }
+}
