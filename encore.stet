@@ -1,10 +1,102 @@
 // Makes a tune longer or shorter for dance practice, by splicing between bars that sound alike.
+//
+// Call `Tune.analyze` once for a recording, `Tune.plan` for each length, and `Route.render` for
+// each buffer. Samples are interleaved. Times are counted in frames, which have a sample for each
+// channel.
 
-import ./src/grid
-import ./src/route
+import ./src/grid { Grid }
+import ./src/likeness
+import ./src/planner
+import ./src/route { Channels, Jump, Route }
+import ./src/sound { SampleRate, Sound }
 
-pub type BadMarks = grid.BadMarks
-pub type Jump = route.Jump
-pub type Piece = route.Piece
-pub type Route = route.Route
-pub type BadBuffer = route.BadBuffer
+// Crossfades last a fiftieth of a second, or less if a beat is shorter than that.
+const fades_per_second = 50
+
+// A sample, at this position, is infinite or not a number.
+pub data BadSample { at: Size }
+
+BadSample is Shown {
+  fn text(self) -> Text { "sample {@at} isn't a finite number" }
+}
+
+// No route was found within the tolerance. Asking for `nearest` frames will succeed.
+pub data OutOfReach { nearest: Size }
+
+OutOfReach is Shown {
+  fn text(self) -> Text {
+    "no route is near enough, and the nearest lasts {@nearest} frames"
+  }
+}
+
+// How unlike two bars sound: 0 if they're the same, and 1 or more if they're unrelated.
+pub type Difference = F32 where it >= 0.0
+
+// What the player wants of a route.
+pub data Wish {
+  // The length to aim for.
+  frames: Size,
+  // How many frames longer or shorter it may be. Lengths come in steps of a phrase or more.
+  tolerance: Size,
+  // The most that the bars at a jump may differ.
+  max_difference: Difference = 0.3,
+}
+
+// What's known about a recording. It doesn't keep the samples.
+pub type Tune { grid: Grid, channels: Channels, rate: SampleRate, sounds: List<Sound> }
+
+// Listens to a recording, beat by beat. `beats` has the frame on which each beat falls, and
+// `phrase_starts` has the position in `beats` of each phrase's first beat. Both have to rise.
+export fn Tune.analyze(
+  samples: [F32],
+  channels: Channels,
+  rate: SampleRate,
+  beats: [Size],
+  phrase_starts: [Size],
+) -> Tune fails grid.BadMarks | BadSample {
+  require samples.size % channels == 0, "the samples end in the middle of a frame"
+  claim if succeeds {
+    result.grid.beats == beats
+      and result.grid.phrase_starts == phrase_starts
+      and result.grid.frames * channels == samples.size
+      and result.channels == channels
+      and result.rate == rate
+  }
+
+  marks = Grid.new(samples.size / channels, beats, phrase_starts)
+  if samples.find_where(sample => not sample.is_finite()) is some(at) { fail BadSample { at } }
+
+  Tune { grid: marks, channels, rate, sounds: sound.describe_beats(samples, channels, rate, marks) }
+}
+
+// The jumps that a plan with this `max_difference` chooses among.
+export fn Tune.jumps(self, max_difference: Difference) -> List<Jump> {
+  likeness.find_jumps(@grid, @sounds, max_difference)
+}
+
+// Plans a route with few and smooth jumps, whose length is within the wish's tolerance.
+export fn Tune.plan(self, wish: Wish) -> Route fails OutOfReach {
+  // The route's own claims are about this recording and its marks.
+  claim if succeeds { result.grid == @grid and result.channels == @channels }
+
+  // **Length.**
+  claim if succeeds { (result.frames() - wish.frames).abs() <= wish.tolerance }
+
+  // **Alike.**
+  claim if succeeds {
+    every jump in result.jumps { jump.difference <= wish.max_difference }
+  }
+
+  // **Short crossfades.**
+  claim if succeeds {
+    every piece in result.pieces { piece.fade * 50 <= @rate }
+  }
+
+  jumps = @jumps(wish.max_difference)
+  chosen = planner.choose_jumps(@grid, jumps, @rate, wish.frames, wish.tolerance)
+  planned = Route.new(@grid, @channels, chosen.map(at => jumps[at]), Int(@rate) / fades_per_second)
+
+  nearest = planned.frames()
+  if (nearest - wish.frames).abs() > wish.tolerance { fail OutOfReach { nearest } }
+  planned
+}

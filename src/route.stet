@@ -31,8 +31,8 @@ pub data Piece {
 
 // A planned way through a recording.
 pub type Route {
-  grid: Grid,
-  channels: Channels,
+  pub readonly grid: Grid,
+  pub readonly channels: Channels,
   pub readonly jumps: List<Jump>,
   pub readonly pieces: List<Piece>,
 }

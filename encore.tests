@@ -1,0 +1,93 @@
+import ./src/band { Take }
+
+const phrase = 8_000
+
+fn analyze(played: Take) -> Tune {
+  Tune.analyze(played.samples, 1, band.rate, played.beats, played.phrase_starts())
+}
+
+fn render(planned: Route, samples: [F32]) -> List<F32> {
+  var buffer = List.filled(planned.frames(), F32.nan())
+  expect planned.render(samples, 0, edit buffer) == buffer.size
+  buffer
+}
+
+test "a longer tune is what the band would have played, had it taken the repeat again" {
+  played = band.play_form("dababd")
+  planned = analyze(played).plan(Wish { frames: 10 * phrase, tolerance: 0 })
+
+  expected = band.play_form("dababababd").samples
+  expect render(planned, played.samples) == expected
+  expect planned.pieces.map(piece => piece.fade) == [80, 80, 0]
+}
+
+test "a shorter tune leaves a repeat out" {
+  played = band.play_form("dababd")
+  planned = analyze(played).plan(Wish { frames: 4 * phrase + 100, tolerance: 100 })
+  expect render(planned, played.samples) == band.play_form("dabd").samples
+}
+
+test "a length that's out of reach is refused, and the nearest can be had" {
+  tune = analyze(band.play_form("dababd"))
+  expect tune.plan(Wish { frames: 8 * phrase - 101, tolerance: 100 }) fails OutOfReach {
+    nearest: 64_000,
+  }
+
+  expect tune.plan(Wish { frames: 64_000, tolerance: 0 }).frames() == 64_000
+  expect tune.plan(Wish { frames: 0, tolerance: 0 }) fails OutOfReach { nearest: 32_000 }
+}
+
+test "a tune that never repeats is only stretched if the player accepts rough jumps" {
+  tune = analyze(band.play_form("dab"))
+  wish = Wish { frames: 5 * phrase, tolerance: 0 }
+
+  expect tune.plan(wish) fails OutOfReach { nearest: 24_000 }
+  expect tune.plan(Wish { ..wish, max_difference: 9.0 }).frames() == 5 * phrase
+}
+
+test "bad samples and bad marks are refused" {
+  bad = each(F32.nan(), F32.infinity())
+  expect Tune.analyze([0.0, bad], 1, 8_000, [0], [0]) fails BadSample { at: 1 }
+  expect Tune.analyze([0.0, 0.0], 2, 8_000, [1], [0]) fails grid.BadMarks.beat_past_the_end(0)
+}
+
+type Few = Int where 1 <= it <= 6
+
+test "whatever the marks, a dancer who counts along hears only whole phrases" (
+  pickup: Few,
+  lengths: [Few; 6],
+  gaps: [Few; 5],
+  rate: u8,
+  frames: u8,
+) {
+  var phrase_starts = List<Size>(), count = pickup - 1
+  for length in lengths {
+    phrase_starts.push(count)
+    count += 2 * length
+  }
+
+  var beats = List<Size>(), end = 0
+  for beat in 0..count {
+    beats.push(end)
+    end += gaps[beat % 5]
+  }
+
+  // Each sample is its own position, and at these rates there's no crossfade to hide it.
+  samples = List.filled_by(end * 2, at => F32(at))
+  tune = Tune.analyze(samples, 1, u32(rate) % 49 + 1, beats.map(frame => frame * 2), phrase_starts)
+  wish = Wish { frames: Int(frames) * 8, tolerance: 1 << 56, max_difference: F32.infinity() }
+  output = render(tune.plan(wish), samples)
+
+  // The count goes up by one on each beat, and starts again only after a phrase's last beat.
+  heard = output.filter_map(sample => beats.find_where(frame => F32(frame * 2) == sample))
+  var due = 0, length = 0
+  for beat in heard[pickup - 1..] {
+    within = phrase_starts.find_last_where(start => start <= beat) else panic("a second pickup")
+    expect beat - phrase_starts[within] == due
+    if due == 0 { length = 2 * lengths[within] }
+    expect 2 * lengths[within] == length
+    due = (due + 1) % length
+  }
+
+  expect due == 0
+}
