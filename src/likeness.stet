@@ -10,6 +10,10 @@ const bar = 4
 // The beats next to the jump count most.
 const weights: [F32; 2 * bar] = [0.05, 0.1, 0.15, 0.2, 0.2, 0.15, 0.1, 0.05]
 
+// Dancers stumble over a sudden change of tempo. One of about this share counts as much as an
+// unrelated chord.
+const unrelated_tempo: F32 = 0.15
+
 // Returns the best jump from each phrase to each other one, if it differs by at most `limit`.
 // The others between the same two phrases would change the tune's length by about as much.
 pub fn find_jumps(grid: Grid, sounds: [Sound], limit: F32) -> List<Jump> {
@@ -37,7 +41,7 @@ fn best_jump(grid: Grid, sounds: [Sound], left: Size, reached: Size) -> Jump? {
     to = grid.phrase_starts[reached] + position
     if not grid.allows(from, to) { continue }
 
-    difference = difference_around(sounds, from, to) else continue
+    difference = difference_around(grid, sounds, from, to) else continue
     if best is some(rival) and rival.difference <= difference { continue }
     best = Jump { from, to, difference }
   }
@@ -46,13 +50,18 @@ fn best_jump(grid: Grid, sounds: [Sound], left: Size, reached: Size) -> Jump? {
 }
 
 // Returns none if either beat is within a bar of an end, where there's too little to compare.
-fn difference_around(sounds: [Sound], from: Size, to: Size) -> F32? {
+fn difference_around(grid: Grid, sounds: [Sound], from: Size, to: Size) -> F32? {
   if min(from, to) < bar or max(from, to) + bar > sounds.size { return none }
 
-  var total = F32(0)
+  tempo_change = (frames_around(grid, from) / frames_around(grid, to)).ln() / unrelated_tempo
+  var total = tempo_change * tempo_change
   for at, weight in weights {
     total += weight * sounds[from - bar + at].difference(sounds[to - bar + at])
   }
 
   total
+}
+
+fn frames_around(grid: Grid, beat: Size) -> F32 {
+  F32(grid.beats[beat + bar] - grid.beats[beat - bar])
 }

@@ -1,7 +1,8 @@
-import ./band
+import ./band { Chord, Take }
 
-fn jumps_in(form: Str, limit: F32) -> List<Jump> {
-  played = band.play_form(form)
+fn jumps_in(form: Str, limit: F32) -> List<Jump> { jumps_of(band.play_form(form), limit) }
+
+fn jumps_of(played: Take, limit: F32) -> List<Jump> {
   grid = Grid.new(played.samples.size, played.beats, played.phrase_starts())
   find_jumps(grid, sound.describe_beats(played.samples, 1, band.rate, grid), limit)
 }
@@ -28,4 +29,13 @@ test "no jump leaves the opening or lands inside the ending, however alike they 
   jumps = jumps_in("aaaa", 0.2)
   expect phrases_joined("aaaa") == [(1, 0), (1, 2), (2, 0), (2, 1), (2, 3), (3, 1), (3, 2)]
   expect jumps.all(jump => jump.from > 8 and jump.to <= 24)
+}
+
+test "a repeat is joined if the band has crept ahead, but not if it has changed tempo" {
+  (later_frames, is_joined) = each((970, true), (880, false), (1_130, false))
+  early = List.filled(16, Chord { root: 0 })
+  late = List.filled(24, Chord { root: 0, frames: later_frames })
+
+  jumps = jumps_of(band.play(early + late), 0.2)
+  expect jumps.any(jump => jump.from >= 24 and jump.to < 8) == is_joined
 }
