@@ -39,7 +39,7 @@ pub data Wish {
   // How many frames longer or shorter it may be. Lengths come in steps of a phrase or more.
   tolerance: Size,
   // The most that the bars at a jump may differ.
-  max_difference: Difference = 0.3,
+  max_difference: Difference = 0.35,
 }
 
 // What's known about a recording. It doesn't keep the samples.

@@ -69,7 +69,10 @@ pub fn describe_beats(
   // Levels are relative to the whole tune, so how loud it was mastered makes no difference.
   average = math.sum_of(powers, power => math.sum(power.bands)) / F64(max(powers.size, 1))
   floor = average * silence + F64.smallest_normal()
-  powers.map(power => Sound { harmony: harmony_of(power, floor), tone: tone_of(power, floor) })
+  List.filled_by(powers.size, beat => {
+    nearby = powers[max(beat - 1, 0)..min(beat + 2, powers.size)]
+    Sound { harmony: harmony_of(powers[beat], floor), tone: tone_of(nearby, floor) }
+  })
 }
 
 // The bits of floats without their signs are in the order of their sizes, and compare faster.
@@ -90,8 +93,14 @@ fn harmony_of(power: Power, floor: F64) -> [F32; pitch_classes] {
   arrays.map(strengths, strength => F32((strength - mean) / scale))
 }
 
-fn tone_of(power: Power, floor: F64) -> [F32; bands] {
-  var heard = power.bands
+// Tone color is taken from a beat and its neighbors. In one beat alone, a soloist who takes a
+// breath would sound like another band.
+fn tone_of(nearby: [Power], floor: F64) -> [F32; bands] {
+  var heard = [0.0; bands]
+  for band in 0..bands {
+    heard[band] = math.sum_of(nearby, power => power.bands[band]) / F64(nearby.size)
+  }
+
   for band in 1..bands { heard[band] = max(heard[band], heard[band - 1] * masking) }
   for band in reverse 1..bands {
     heard[band - 1] = max(heard[band - 1], heard[band] * masking)

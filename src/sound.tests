@@ -8,7 +8,9 @@ fn describe(samples: [F32], beats: [Size], channels: Channels = 1) -> List<Sound
 
 fn hear(a: Chord, b: Chord) -> (Sound, Sound) {
   rest = Chord { root: 0, level: 0.0 }
-  played = band.play([rest, a, rest, b, rest])
+
+  // The last beat isn't described, so it takes two rests to give b the same neighbors as a.
+  played = band.play([rest, a, rest, b, rest, rest])
   sounds = describe(played.samples, played.beats)
   (sounds[1], sounds[3])
 }
@@ -44,6 +46,14 @@ test "a brighter or a louder chord differs in tone color alone" {
   (a, b) = hear(a_major, each(Chord { ..a_major, bright: 1.0 }, Chord { ..a_major, level: 1.0 }))
   expect squared_distance(a.harmony, b.harmony) < 0.05
   expect squared_distance(a.tone, b.tone) > 0.4
+}
+
+test "one beat's rest in the treble matters far less than a change of instrument" {
+  bright = Chord { ..a_major, bright: 1.0 }
+  played = band.play([bright, bright, bright, a_major, bright, a_major, a_major, a_major, a_major])
+  sounds = describe(played.samples, played.beats)
+  expect sounds[1].difference(sounds[3]) < 0.05
+  expect sounds[1].difference(sounds[6]) > 0.4
 }
 
 test "two beats of noise sound alike, though their pitches are random" {
