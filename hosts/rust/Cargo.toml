@@ -1,0 +1,7 @@
+[package]
+name = "practice"
+version = "0.1.0"
+edition = "2021"
+
+[dependencies]
+stet_encore = { path = "../../dist/rust" }
