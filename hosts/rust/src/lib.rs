@@ -1,6 +1,7 @@
 //! A small stand-in for the teachers' player.
 
 pub mod band;
+pub mod files;
 
 use stet_encore::{stet, Route, Tune, TuneAnalyzeFailure};
 

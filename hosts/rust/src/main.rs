@@ -1,0 +1,80 @@
+//! Stretches a WAV file to a wanted length, and prints where it was spliced.
+
+use practice::{band, files};
+use std::io::{BufWriter, Write};
+use std::{error::Error, fs, process::ExitCode, time::Duration};
+use stet_encore::{stet, OutOfReach, Wish};
+
+const USAGE: &str = "usage: practice demo TUNE.wav TUNE.marks
+       practice stretch TUNE.wav TUNE.marks SECONDS TOLERANCE_SECONDS OUT.wav";
+
+fn main() -> ExitCode {
+    let arguments: Vec<String> = std::env::args().skip(1).collect();
+    let result = match arguments.iter().map(String::as_str).collect::<Vec<_>>()[..] {
+        ["demo", wav, marks] => demo(wav, marks),
+        ["stretch", wav, marks, length, slack, out] => stretch(wav, marks, length, slack, out),
+        _ => Err(USAGE.into()),
+    };
+
+    let Err(error) = result else { return ExitCode::SUCCESS };
+    eprintln!("{error}");
+    ExitCode::FAILURE
+}
+
+fn demo(wav: &str, marks: &str) -> Result<(), Box<dyn Error>> {
+    let (recording, _) = band::play(4, 1, 0.0);
+    let header = files::wav_header(&recording, recording.samples.len() / 2)?;
+    fs::write(wav, [header, files::wav_data(&recording.samples)].concat())?;
+    Ok(fs::write(marks, files::marks(&recording))?)
+}
+
+fn stretch(
+    wav: &str,
+    marks: &str,
+    length: &str,
+    tolerance: &str,
+    out: &str,
+) -> Result<(), Box<dyn Error>> {
+    let wav = fs::read(wav).map_err(|error| format!("{wav}: {error}"))?;
+    let marks = fs::read_to_string(marks).map_err(|error| format!("{marks}: {error}"))?;
+    let recording = files::read(&wav, &marks)?;
+    let tune = recording.analyze()?;
+
+    let rate = recording.rate;
+    let wish = Wish::with_defaults(frames_in(length, rate)?, frames_in(tolerance, rate)?);
+    // Planning takes longer for a longer wish, so first see that a WAV file could hold it.
+    files::wav_header(&recording, wish.frames)?;
+    let route = match tune.plan(&wish) {
+        Err(stet::Error::Failed(OutOfReach { nearest })) => {
+            return Err(format!("the nearest length is {}", clock(nearest, rate)).into());
+        }
+        other => other?,
+    };
+
+    let header = files::wav_header(&recording, route.frames()?)?;
+    let mut file = BufWriter::new(fs::File::create(out)?);
+    file.write_all(&header)?;
+    recording.play(&route, |buffer| file.write_all(&files::wav_data(buffer)))?;
+    file.flush()?;
+
+    for (jump, piece) in route.list_jumps()?.iter().zip(&route.list_pieces()?[1..]) {
+        let (at, from, to) = (clock(piece.start, rate), jump.from, jump.to);
+        println!("{at}  beat {from} to beat {to}, difference {:.2}", jump.difference);
+    }
+    println!("{}  end", clock(route.frames()?, rate));
+    Ok(())
+}
+
+fn frames_in(seconds: &str, rate: u32) -> Result<usize, String> {
+    let time = seconds.parse().ok().and_then(|number| Duration::try_from_secs_f64(number).ok());
+    let frames = time.and_then(|time| time.checked_mul(rate)).map(|time| time.as_secs());
+    let frames = frames.and_then(|frames| u32::try_from(frames).ok());
+    frames
+        .map(|frames| frames as usize)
+        .ok_or(format!("{seconds:?} isn't a usable time in seconds"))
+}
+
+fn clock(frames: usize, rate: u32) -> String {
+    let seconds = frames / rate as usize;
+    format!("{}:{:02}", seconds / 60, seconds % 60)
+}
