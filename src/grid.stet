@@ -83,7 +83,8 @@ pub spec fn Grid.ending_start(self) -> Int { @beats[@phrase_starts[@phrase_start
 // Says whether a beat comes `position` beats after the start of a phrase of `length` beats.
 pub spec fn Grid.is_placed(self, beat: Int, position: Int, length: Int) -> Bool {
   0 <= position < length and any phrase in 0..@phrase_starts.size {
-    @phrase_starts[phrase] == beat - position and @phrase_end(phrase) == beat - position + length
+    start = @phrase_starts[phrase]
+    start + position == beat and start + length == (@phrase_starts.get(phrase + 1) else @beats.size)
   }
 }
 

@@ -24,6 +24,7 @@ pub BadBuffer is Shown {
 export fn Route.render(self, samples: [F32], start: Size, edit buffer: [F32]) -> Size
     fails BadBuffer {
   claim never allocates
+  claim never panics
   claim succeeds == (samples.size == @grid.frames * @channels and buffer.size % @channels == 0)
   claim if fails { identical(buffer, old buffer) }
   claim if succeeds {
@@ -52,7 +53,10 @@ export fn Route.render(self, samples: [F32], start: Size, edit buffer: [F32]) ->
     }
   }
 
-  if samples.size != @grid.frames * @channels { fail :other_recording }
+  if samples.size / @channels != @grid.frames or samples.size % @channels != 0 {
+    fail :other_recording
+  }
+
   if buffer.size % @channels != 0 { fail :partial_frame }
 
   end = start + buffer.size / @channels

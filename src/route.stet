@@ -35,8 +35,10 @@ pub type Route {
   pub readonly channels: Channels,
   pub readonly jumps: List<Jump>,
   pub readonly pieces: List<Piece>,
+  length: Size,
 }
   claim @pieces.size == @jumps.size + 1
+  claim @length == @pieces[@jumps.size].start + @pieces[@jumps.size].frames
   claim every piece in @pieces { is_inside(piece, @grid) }
   // **Count** and **whole phrases.** One piece only gives way to the next by a jump that keeps
   // them.
@@ -91,17 +93,14 @@ pub fn Route.new(grid: Grid, channels: Channels, jumps: [Jump], longest_fade: Si
   }
 
   pieces.push(Piece { start, source, frames: grid.frames - source, fade: 0 })
-  Route { grid, channels, jumps, pieces }
+  Route { grid, channels, jumps, pieces, length: start + grid.frames - source }
 }
 
 // The length of the beat before this one.
 fn lead_in(grid: Grid, beat: Size) -> Size { grid.beats[beat] - grid.beats[beat - 1] }
 
 // The length of the longer tune.
-export fn Route.frames(self) -> Size {
-  last = @pieces[@pieces.size - 1]
-  last.start + last.frames
-}
+export fn Route.frames(self) -> Size { @length }
 
 // The jumps that are taken, in order. Jump k leads from piece k to piece k + 1.
 export fn Route.list_jumps(self) -> List<Jump> { @jumps }
