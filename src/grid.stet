@@ -48,16 +48,12 @@ pub fn Grid.new(frames: Size, beats: [Size], phrase_starts: [Size]) -> Grid fail
   }
 
   for at, frame in beats {
-    invariant rises_below(beats[..at], frames)
-
     if frame >= frames { fail :beat_past_the_end(at) }
     if at > 0 and frame <= beats[at - 1] { fail :beat_out_of_order(at) }
   }
 
   if phrase_starts.is_empty() { fail :no_phrases }
   for at, beat in phrase_starts {
-    invariant rises_below(phrase_starts[..at], beats.size)
-
     if beat >= beats.size { fail :phrase_past_the_beats(at) }
     if at > 0 and beat <= phrase_starts[at - 1] { fail :phrase_out_of_order(at) }
   }
