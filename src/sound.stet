@@ -1,6 +1,5 @@
 // Describes how each beat sounds, by its harmony and its tone color.
 
-import arrays
 import math { pi }
 
 import ./fourier { Transform }
@@ -90,7 +89,10 @@ fn harmony_of(power: Power, floor: F64) -> [F32; pitch_classes] {
   mean = math.sum(strengths) / F64(pitch_classes)
   spread = math.sum_of(strengths, strength => (strength - mean) * (strength - mean))
   scale = (2.0 * max(spread, clear_harmony * clear_harmony * math.dot(strengths, strengths))).sqrt()
-  arrays.map(strengths, strength => F32((strength - mean) / scale))
+
+  var harmony = [F32(0); pitch_classes]
+  for class, strength in strengths { harmony[class] = F32((strength - mean) / scale) }
+  harmony
 }
 
 // Tone color is taken from a beat and its neighbors. In one beat alone, a soloist who takes a
@@ -107,7 +109,12 @@ fn tone_of(nearby: [Power], floor: F64) -> [F32; bands] {
   }
 
   scale = unrelated_decibels * F64(bands).sqrt()
-  arrays.map(heard, amount => F32(10.0 * (1.0 + amount / floor).log10() / scale))
+  var tone = [F32(0); bands]
+  for band, amount in heard {
+    tone[band] = F32(10.0 * (1.0 + amount / floor).log10() / scale)
+  }
+
+  tone
 }
 
 // A beat's mean power, in each semitone and in each band.
