@@ -55,6 +55,13 @@ export fn Tune.analyze(
   phrase_starts: [Size],
 ) -> Tune fails grid.BadMarks | BadSample {
   require samples.size % channels == 0, "the samples end in the middle of a frame"
+
+  // No good recording is turned away.
+  claim succeeds
+    == (samples.all(sample => sample.is_finite())
+      and grid.rises_below(beats, samples.size / channels)
+      and phrase_starts.size > 0
+      and grid.rises_below(phrase_starts, beats.size))
   claim if succeeds {
     result.grid.beats == beats
       and result.grid.phrase_starts == phrase_starts

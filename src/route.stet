@@ -100,7 +100,11 @@ pub fn Route.new(grid: Grid, channels: Channels, jumps: [Jump], longest_fade: Si
 fn lead_in(grid: Grid, beat: Size) -> Size { grid.beats[beat] - grid.beats[beat - 1] }
 
 // The length of the longer tune.
-export fn Route.frames(self) -> Size { @length }
+export fn Route.frames(self) -> Size {
+  claim result == @pieces[@jumps.size].start + @pieces[@jumps.size].frames
+
+  @length
+}
 
 // The jumps that are taken, in order. Jump k leads from piece k to piece k + 1.
 export fn Route.list_jumps(self) -> List<Jump> { @jumps }

@@ -122,3 +122,15 @@ test "other samples, and a buffer with part of a frame, are refused" {
   expect through([], 2).render(ramp(160), 0, edit buffer) fails :partial_frame
   expect buffer == [F32(-1); 3]
 }
+
+test "a crossfade never leaves the range of the two samples" (
+  a: F32,
+  b: F32,
+  step: u16,
+  rest: u16,
+) {
+  if not a.is_finite() or not b.is_finite() { return }  // `Tune.analyze` refuses these.
+
+  share = (F64(step) + 1.0) / (F64(step) + F64(rest) + 2.0)
+  expect min(a, b) <= mix(a, b, share) <= max(a, b)
+}
