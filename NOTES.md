@@ -7,6 +7,8 @@
   gives a tolerance. If no route is found within it, the call fails and names the nearest length.
 - **May a jump join phrases of different lengths?** Only on their first beat. In the middle, it would
   change the length of a phrase that the dancers have already begun.
+- **What's a convincing jump on a real record?** The default limit was set on a synthesized band. It
+  needs a teacher's ear.
 
 ## Rules that must always hold
 1. Dancers never lose their count: a jump lands at the same position within a phrase that it left.
@@ -15,3 +17,19 @@
 4. Outside the short crossfades, every sample is an exact copy of a sample of the recording.
 5. A jump only joins bars that sound alike.
 6. Nobody is handed a tune whose length is further from their wish than they allowed.
+
+## Other rules
+- A jump may be on any beat. The four beats on each side of it are compared, so it's at least four
+  beats from the first and last marks.
+- Only the best jump from one phrase to another is offered.
+- Beats before the first phrase start belong to the opening, and are never repeated.
+- The last phrase runs to the last marked beat. A jump may land in the opening or leave from the ending
+  if they sound like another part, since each is still played whole at its own end.
+- After a jump, at least eight beats and a quarter of a second are played before the next.
+- Within the tolerance, few and smooth jumps count for more than the exact length. A tune that's near
+  enough already is usually left alone.
+- The planner treats routes that reach a beat in the same quarter of a second as equally long. So with a
+  very tight tolerance it may miss a route that exists.
+- A crossfade is linear and ends as the beat falls. It's no longer than the beat before either end.
+- The wanted length has no upper limit. A player that takes it from outside should set one.
+- `render` tells another recording from the right one only by its size.
