@@ -36,6 +36,22 @@ export fn Route.render(self, samples: [F32], start: Size, edit buffer: [F32]) ->
     every piece in @pieces { is_copied(piece, @channels, samples, start, buffer) }
   }
 
+  // **Crossfades.**
+  claim if succeeds {
+    every k in 0..@jumps.size {
+      is_faded(@pieces[k], @pieces[k + 1], @channels, samples, start, buffer)
+    }
+  }
+
+  // **No clipping.** The buffer may have held anything, so this also shows that no frame is
+  // skipped.
+  claim if succeeds and is_unclipped(samples) { is_unclipped(buffer[..result * @channels]) }
+
+  // Past the end of the tune, the buffer is left alone.
+  claim if succeeds {
+    every at in result * @channels..buffer.size { identical(buffer[at], (old buffer)[at]) }
+  }
+
   // **Opening and ending,** as a listener would put it, whatever the pieces are.
   claim if succeeds {
     every at in 0..buffer.size {
@@ -62,6 +78,20 @@ export fn Route.render(self, samples: [F32], start: Size, edit buffer: [F32]) ->
   end = start + buffer.size / @channels
   for k, piece in @pieces {
     invariant every j in 0..k { is_copied(@pieces[j], @channels, samples, start, buffer) }
+    invariant every j in 0..min(k, @jumps.size) {
+      is_faded(@pieces[j], @pieces[j + 1], @channels, samples, start, buffer)
+    }
+
+    invariant if is_unclipped(samples) {
+      done = if k < @pieces.size { @pieces[k].start } else { @length }
+      every at in 0..buffer.size {
+        if at < (done - start) * @channels { buffer[at].abs() <= 1.0 }
+      }
+    }
+
+    invariant every at in max(@length - start, 0) * @channels..buffer.size {
+      identical(buffer[at], (old buffer)[at])
+    }
 
     piece_end = piece.start + piece.frames
     fade_start = piece_end - piece.fade
@@ -75,14 +105,28 @@ export fn Route.render(self, samples: [F32], start: Size, edit buffer: [F32]) ->
       )
     }
 
-    for frame in max(start, fade_start)..min(end, piece_end) {
-      leaving = (piece.source + frame - piece.start) * @channels
-      arriving = (@pieces[k + 1].source + frame - piece_end) * @channels
-      share = F64(frame - fade_start + 1) / F64(piece.fade + 1)
-      for channel in 0..@channels {
-        buffer[(frame - start) * @channels + channel] =
-          mix(samples[leaving + channel], samples[arriving + channel], share)
-      }
+    fade_first = max(start, fade_start)
+    fade_last = min(end, piece_end)
+    if fade_first < fade_last {
+      leaving = piece.source + fade_first - piece.start
+      arriving = @pieces[k + 1].source + fade_first - piece_end
+      frames = fade_last - fade_first
+      crossfade(
+        samples[leaving * @channels..(leaving + frames) * @channels],
+        samples[arriving * @channels..(arriving + frames) * @channels],
+        @channels,
+        fade_first - fade_start,
+        piece.fade,
+        edit buffer[(fade_first - start) * @channels..(fade_last - start) * @channels],
+      )
+    }
+
+    prove if k < @jumps.size {
+      is_faded(piece, @pieces[k + 1], @channels, samples, start, buffer)
+    }
+
+    prove every j in 0..min(k, @jumps.size) {
+      is_faded(@pieces[j], @pieces[j + 1], @channels, samples, start, buffer)
     }
   }
 
@@ -100,8 +144,68 @@ spec fn is_copied(piece: Piece, channels: Int, samples: [F32], start: Int, buffe
   }
 }
 
+// Says that whatever the buffer holds of a piece's fade goes over, in even steps, from the end of
+// that piece to what leads up to the next one in the recording.
+spec fn is_faded(
+  piece: Piece,
+  next: Piece,
+  channels: Channels,
+  samples: [F32],
+  start: Int,
+  buffer: [F32],
+) -> Bool {
+  first = (next.start - piece.fade - start) * channels
+  every at in 0..buffer.size {
+    into = at - first
+    if 0 <= into < piece.fade * channels {
+      leaving = (piece.source + piece.frames - piece.fade) * channels + into
+      arriving = (next.source - piece.fade) * channels + into
+      0 <= leaving < samples.size
+        and 0 <= arriving < samples.size
+        and identical(
+          buffer[at],
+          blend(samples[leaving], samples[arriving], into / channels, piece.fade),
+        )
+    }
+  }
+}
+
+// What's heard `done` frames into a crossfade of `fade` frames.
+spec fn blend(leaving: F32, arriving: F32, done: Int, fade: Int) -> F32 {
+  F32(F64(leaving) + (F64(arriving) - F64(leaving)) * (F64(done + 1) / F64(fade + 1)))
+}
+
+spec fn is_unclipped(samples: [F32]) -> Bool {
+  every sample in samples { sample.abs() <= 1.0 }
+}
+
+// Writes a part of a crossfade of `fade` frames, of which `done` come before `out`.
+fn crossfade(
+  leaving: [F32],
+  arriving: [F32],
+  channels: Channels,
+  done: Size,
+  fade: Size,
+  edit out: [F32],
+) {
+  require leaving.size == out.size, arriving.size == out.size
+  proved require out.size <= (fade - done) * channels
+  claim if is_unclipped(leaving) and is_unclipped(arriving) { is_unclipped(out) }
+  claim every at in 0..out.size {
+    identical(out[at], blend(leaving[at], arriving[at], done + at / channels, fade))
+  }
+
+  for at in 0..out.size {
+    out[at] = mix(leaving[at], arriving[at], F64(done + at / channels + 1) / F64(fade + 1))
+  }
+}
+
 // The two shares add up to 1, and the sum is worked out in F64. So the result lies between the two
 // samples, and a recording that doesn't clip can't be made to.
 fn mix(leaving: F32, arriving: F32, share: F64) -> F32 {
+  claim if leaving.abs() <= 1.0 and arriving.abs() <= 1.0 and 0.0 <= share <= 1.0 {
+    result.abs() <= 1.0
+  }
+
   F32(F64(leaving) + (F64(arriving) - F64(leaving)) * share)
 }
