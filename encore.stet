@@ -99,6 +99,13 @@ export fn Tune.plan(self, wish: Wish) -> Route fails OutOfReach {
     every piece in result.pieces { piece.fade * 50 <= @rate }
   }
 
+  // No crossfade is shorter than it has to be.
+  claim if succeeds {
+    every k, jump in result.jumps {
+      result.pieces[k].fade == route.fade_for(jump, @grid, @rate / 50)
+    }
+  }
+
   jumps = @jumps(wish.max_difference)
   chosen = planner.choose_jumps(@grid, jumps, @rate, wish.frames, wish.tolerance)
   planned = Route.new(@grid, @channels, chosen.map(at => jumps[at]), Int(@rate) / fades_per_second)

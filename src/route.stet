@@ -74,12 +74,22 @@ spec fn closes(piece: Piece, grid: Grid) -> Bool {
     and piece.fade == 0
 }
 
+// A crossfade is as long as it may be, which is no longer than the beat before either end.
+pub spec fn fade_for(jump: Jump, grid: Grid, longest: Int) -> Int {
+  if not grid.spares_both_ends(jump.from, jump.to) { return 0 }
+
+  before_from = grid.beats[jump.from] - grid.beats[jump.from - 1]
+  before_to = grid.beats[jump.to] - grid.beats[jump.to - 1]
+  min(longest, min(before_from, before_to))
+}
+
 // Plays from the start of the recording to its end, taking each jump in turn.
 pub fn Route.new(grid: Grid, channels: Channels, jumps: [Jump], longest_fade: Size) -> Route {
   proved require every jump in jumps { grid.allows(jump.from, jump.to) }
   require every k in 1..jumps.size { jumps[k - 1].to < jumps[k].from }
   claim identical(result.jumps, jumps) and result.grid == grid and result.channels == channels
   claim every piece in result.pieces { piece.fade <= longest_fade }
+  claim every k, jump in jumps { result.pieces[k].fade == fade_for(jump, grid, longest_fade) }
 
   var pieces = List<Piece>(), start: Size = 0, source: Size = 0
   for jump in jumps {
@@ -107,7 +117,15 @@ export fn Route.frames(self) -> Size {
 }
 
 // The jumps that are taken, in order. Jump k leads from piece k to piece k + 1.
-export fn Route.list_jumps(self) -> List<Jump> { @jumps }
+export fn Route.list_jumps(self) -> List<Jump> {
+  claim identical(result, @jumps)
+
+  @jumps
+}
 
 // The pieces that are played, in order. They tell the player where each of its marks will fall.
-export fn Route.list_pieces(self) -> List<Piece> { @pieces }
+export fn Route.list_pieces(self) -> List<Piece> {
+  claim result == @pieces
+
+  @pieces
+}
