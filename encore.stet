@@ -44,6 +44,7 @@ pub data Wish {
 
 // What's known about a recording. It doesn't keep the samples.
 pub type Tune { grid: Grid, channels: Channels, rate: SampleRate, sounds: List<Sound> }
+  claim @sounds.size == @grid.beats.size - 1
 
 // Listens to a recording, beat by beat. `beats` has the frame on which each beat falls, and
 // `phrase_starts` has the position in `beats` of each phrase's first beat. Both have to rise.
@@ -78,6 +79,26 @@ export fn Tune.analyze(
 
 // The jumps that a plan with this `max_difference` chooses among.
 export fn Tune.jumps(self, max_difference: Difference) -> List<Jump> {
+  // **Count,** **whole phrases,** and **opening and ending.**
+  claim every jump in result {
+    @grid.keeps_count(jump.from, jump.to) and @grid.spares_both_ends(jump.from, jump.to)
+  }
+
+  // **Alike.**
+  claim every jump in result {
+    jump.difference <= max_difference and likeness.is_fit(jump, @grid, @sounds, max_difference)
+  }
+
+  // No two phrases that could be joined are passed over.
+  claim every left in 0..@grid.phrase_starts.size {
+    likeness.offers_best(result, @grid, @sounds, max_difference, left, @grid.phrase_starts.size)
+  }
+
+  // There's a bar to compare on each side of both beats.
+  claim every jump in result {
+    min(jump.from, jump.to) >= 4 and max(jump.from, jump.to) + 4 < @grid.beats.size
+  }
+
   likeness.find_jumps(@grid, @sounds, max_difference)
 }
 
@@ -91,7 +112,10 @@ export fn Tune.plan(self, wish: Wish) -> Route fails OutOfReach {
 
   // **Alike.**
   claim if succeeds {
-    every jump in result.jumps { jump.difference <= wish.max_difference }
+    every jump in result.jumps {
+      jump.difference <= wish.max_difference
+        and likeness.is_fit(jump, @grid, @sounds, wish.max_difference)
+    }
   }
 
   // **Short crossfades.**

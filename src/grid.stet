@@ -84,6 +84,11 @@ pub spec fn Grid.is_placed(self, beat: Int, position: Int, length: Int) -> Bool 
   }
 }
 
+pub spec fn Grid.is_in_phrase(self, beat: Int, phrase: Int) -> Bool {
+  0 <= phrase < @phrase_starts.size
+    and @phrase_starts[phrase] <= beat < (@phrase_starts.get(phrase + 1) else @beats.size)
+}
+
 // Where a beat stands in its phrase, counting from 0, and how many beats that phrase has.
 data Place { position: Size, length: Size }
 
@@ -91,6 +96,11 @@ data Place { position: Size, length: Size }
 fn Grid.place(self, beat: Size) -> Place? {
   claim (result is not none) == (@phrase_starts[0] <= beat < @beats.size)
   claim if result is some(place) { @is_placed(beat, place.position, place.length) }
+  claim every position: Int, length: Int {
+    if @is_placed(beat, position, length) {
+      result is some(place) and place.position == position and place.length == length
+    }
+  }
 
   begun = @phrase_starts.partition_point(start => start <= beat)
   if begun == 0 or beat >= @beats.size { return none }
@@ -106,6 +116,9 @@ pub fn Grid.allows(self, from: Size, to: Size) -> Bool {
 
   // **Opening and ending.** A crossfade may use the beat before each end of the jump.
   claim if result { @spares_both_ends(from, to) }
+
+  // Nothing else stands in a jump's way.
+  claim if @keeps_count(from, to) and @spares_both_ends(from, to) { result }
 
   left = @place(from) else return false
   reached = @place(to) else return false

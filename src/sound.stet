@@ -59,6 +59,7 @@ pub fn describe_beats(
   grid: Grid,
 ) -> List<Sound> {
   require samples.size == grid.frames * channels
+  claim result.size == grid.beats.size - 1
 
   var meter = Meter.new(rate, grid.frames, peak(samples)), powers = List<Power>()
   for beat in 1..grid.beats.size {
