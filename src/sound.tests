@@ -73,6 +73,21 @@ test "neither the recording's level nor channels that cancel out make a differen
   }
 }
 
+// A beat here has three or four windows, so some transforms are given only one signal.
+test "every channel is heard, and as well as any other" {
+  channels = each(2..=6)
+  playing = each(0..channels)
+  played = band.play([a_major, Chord { root: 5, frames: 700 }, Chord { root: 2 }, a_major])
+  samples = List.filled_by(played.samples.size * channels, at => {
+    if at % channels == playing { played.samples[at / channels] } else { 0.0 }
+  })
+
+  expected = describe(played.samples, played.beats)
+  for beat, sound in describe(samples, played.beats, channels) {
+    expect sound.difference(expected[beat]) < 1e-6
+  }
+}
+
 test "silence sounds like silence" {
   sounds = describe(List.filled(3_000, F32(0)), [0, 1_000, 2_000])
   expect sounds[0].difference(sounds[1]) == 0.0
