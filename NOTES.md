@@ -17,6 +17,9 @@
 4. Outside the short crossfades, every sample is an exact copy of a sample of the recording.
 5. A jump only joins bars that sound alike.
 6. Nobody is handed a tune whose length is further from their wish than they allowed.
+7. With a tolerance of an eighth of a second or more, a wish is only refused if no route through the
+   offered jumps meets it. The nearest length that a refusal names can be had, and no route is nearer
+   unless it's within an eighth of a second already.
 
 ## Other rules
 - A jump may be on any beat. The four beats on each side of it are compared, so it's at least four
@@ -28,8 +31,9 @@
 - After a jump, at least eight beats and a quarter of a second are played before the next.
 - Within the tolerance, few and smooth jumps count for more than the exact length. A tune that's near
   enough already is usually left alone.
-- The planner treats routes that reach a beat in the same quarter of a second as equally long. So with a
-  very tight tolerance it may miss a route that exists.
+- Of routes that reach a beat in the same quarter of a second, the planner follows only the smoothest,
+  so a slightly smoother route may exist. If that leaves none within the tolerance, it searches again
+  for length alone, and the route that it then finds may have several times as many jumps.
 - A crossfade is linear and ends as the beat falls. It's no longer than the beat before either end.
 - The wanted length has no upper limit. A player that takes it from outside should set one.
 - `render` tells another recording from the right one only by its size.

@@ -46,8 +46,9 @@ while position < route.frames()? {
 ```
 
 - Lengths come in steps of a phrase or more. If none is within your tolerance, `plan` fails with
-  `OutOfReach { nearest }`, and you can ask for that length. So that the music never stops early, wish
-  for the exercise's length plus the tolerance.
+  `OutOfReach { nearest }`, and you can ask for that length, with the same `max_difference`. So that
+  the music never stops early, wish for the exercise's length plus the tolerance. A tolerance under an
+  eighth of a second may be refused though a route exists, or be met with very many jumps.
 - `Wish::max_difference` is how unlike the bars at a jump may be. It's 0.35 unless you set it. Lower it
   if you can hear the splices, and raise it if lengths are out of reach. `tune.jumps(limit)` lists the
   jumps that a limit leaves.
@@ -56,6 +57,7 @@ while position < route.frames()? {
 
 For three minutes of CD audio, analysis takes about 0.1 s on one core, planning eight minutes 10 ms, and
 rendering them 20 ms. Planning time and memory grow with the length: ten hours take about a second.
+A wish that's out of reach, or nearly so, is searched for twice, and takes about four times as long.
 
 ## What's proved
 

@@ -20,7 +20,8 @@ BadSample is Shown {
   fn text(self) -> Text { "sample {@at} isn't a finite number" }
 }
 
-// No route was found within the tolerance. Asking for `nearest` frames will succeed.
+// No route was found within the tolerance. Asking for `nearest` frames, with the same
+// `max_difference`, will succeed. No route is nearer, unless this is within an eighth of a second.
 pub data OutOfReach { nearest: Size }
 
 OutOfReach is Shown {

@@ -1,3 +1,5 @@
+import random
+
 import ./src/band { Take }
 
 const phrase = 8_000
@@ -90,4 +92,23 @@ test "whatever the marks, a dancer who counts along hears only whole phrases" (
   }
 
   expect due == 0
+}
+
+// Noise with loose beats, so that the jumps all differ a little, and so do the phrases' lengths.
+test "the nearest length can be had, on any tune and with any tolerance" (seed: u32, slack: u8) {
+  var rng = random.new(u64(seed)), beats = List<Size>(), end = rng.below(50)
+  for _ in 0..48 {
+    beats.push(end)
+    end += 30 + rng.below(5)
+  }
+
+  samples = List.filled_by(end, _ => F32(rng.float() - 0.5))
+  tune = Tune.analyze(samples, 1, 100, beats, [0, 8, 16, 24, 32, 40])
+  differences = tune.jumps(F32.infinity()).map(jump => jump.difference)
+  max_difference = rng.choice(differences) else panic("no jumps")
+  wish = Wish { frames: rng.below(4 * end), tolerance: 0, max_difference }
+  nearest = tune.plan(wish).frames() catch e { e.nearest }
+
+  expect tune.plan(Wish { ..wish, frames: nearest }).frames() == nearest
+  expect tune.plan(Wish { ..wish, frames: nearest, tolerance: slack }) succeeds
 }

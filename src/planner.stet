@@ -3,6 +3,12 @@
 // It follows every way through the tune at once, in order of playing time. Ways that reach the same
 // beat within the same tick have nearly the same future, so only the smoothest is followed further.
 // That keeps the work in proportion to the wanted length.
+//
+// But a way can lose to one that's a little later, and that one to a later one still, until the
+// lengths that are left are seconds from one that was lost. So before a wish is given up, a second
+// search follows the earliest and the latest way in each tick. Any way that it drops lies between
+// two that it keeps, less than a tick apart, and that stays so however often they're merged again.
+// So it ends within half a tick of the wish, or else as near as any route does.
 
 import ./grid { Grid }
 import ./route { Jump }
@@ -33,20 +39,38 @@ pub fn choose_jumps(
   tick = Int(rate).ceil_div(ticks_per_second)
   exits = exits_by_beat(grid, jumps, tick)
 
-  var agenda = Agenda { beats: grid.beats.size, tick }, trail = List<Step>()
+  smooth = search(grid, exits, goal, tick, [Lane.smoothest])
+  if smooth.rank.excess == 0 { return smooth.taken }
+
+  wide = search(grid, exits, goal, tick, [Lane.earliest, :latest])
+  if wide.rank.excess == 0 { return wide.taken }
+
+  // The second search pays no heed to smoothness, so a gain that nobody could notice isn't worth
+  // it.
+  is_close = 2 * (smooth.rank.excess + tolerance) < tick
+  if not is_close and wide.rank.beats(smooth.rank) { wide.taken } else { smooth.taken }
+}
+
+data Found { taken: List<Size>, rank: Rank }
+
+// The goal decides when to stop, but never which ways are followed. That's why a length that was
+// found for one wish is found again when it's asked for.
+fn search<n>(grid: Grid, exits: [List<Exit>], goal: Goal, tick: Size, lanes: [Lane; n]) -> Found {
+  var agenda = Agenda { beats: grid.beats.size, tick, lanes }, trail = List<Step>()
   var best = goal.rank(grid.frames, 0.0), last_step: Step? = none
-  agenda.put(0, Way { time: grid.beats[0], cost: 0.0, step: none })
+  _ = agenda.offer(0, Way { time: grid.beats[0], cost: 0.0, step: none })
 
   while not agenda.rows.is_empty() {
     // Past the wanted length, stop once even a route with no cost couldn't do better.
     now = agenda.first_tick * tick
-    if now > wanted and not goal.rank(now, 0.0).beats(best) { break }
+    if now > goal.wanted and not goal.rank(now, 0.0).beats(best) { break }
 
-    for beat in 0..agenda.rows[0].size {
-      way = agenda.rows[0][beat] else continue
+    for place in 0..agenda.rows[0].size {
+      way = agenda.rows[0][place] else continue
+      beat = place / lanes.size
       if beat + 1 < grid.beats.size {
         onward = Way { ..way, time: way.time + grid.beats[beat + 1] - grid.beats[beat] }
-        if agenda.wants(beat + 1, onward) { agenda.put(beat + 1, onward) }
+        _ = agenda.offer(beat + 1, onward)
       }
 
       for exit in exits[beat] {
@@ -57,10 +81,7 @@ pub fn choose_jumps(
 
         settled = exit.settled else continue
         onward = Way { time: way.time + grid.beats[settled] - exit.landing, cost, step: trail.size }
-        if agenda.wants(settled, onward) {
-          agenda.put(settled, onward)
-          trail.push(step)
-        }
+        if agenda.offer(settled, onward) { trail.push(step) }
       }
     }
 
@@ -68,7 +89,7 @@ pub fn choose_jumps(
     agenda.first_tick += 1
   }
 
-  retrace(trail, last_step)
+  Found { taken: retrace(trail, last_step), rank: best }
 }
 
 data Goal { wanted: Size, tolerance: Size, rate: SampleRate }
@@ -124,22 +145,41 @@ fn retrace(trail: [Step], last: Step?) -> List<Size> {
   taken.reversed()
 }
 
-// The ways that are yet to be followed. There's a row for each tick from `first_tick` on, which is
-// either empty or has a place for each beat.
-type Agenda { beats: Size, tick: Size, first_tick: Size = 0, rows: Deque<List<Way?>> = Deque() }
+// Which to keep, of the ways that reach a beat in the same tick.
+type Lane = smoothest | earliest | latest
 
-// Says whether a way is the smoothest so far to its beat and tick.
-fn Agenda.wants(self, beat: Size, way: Way) -> Bool {
-  row = @rows.get(way.time / @tick - @first_tick) else return true
-  if row.is_empty() { return true }
-
-  rival = row[beat] else return true
-  way.cost < rival.cost
+fn Lane.prefers(self, way: Way, rival: Way) -> Bool {
+  match self {
+    :earliest if way.time != rival.time => way.time < rival.time
+    :latest if way.time != rival.time => way.time > rival.time
+    else => way.cost < rival.cost
+  }
 }
 
-fn Agenda.put(edit self, beat: Size, way: Way) {
-  row = way.time / @tick - @first_tick
-  while @rows.size <= row { @rows.push_back([]) }
-  @rows[row].grow_to(@beats, none)
-  @rows[row][beat] = way
+// The ways that are yet to be followed. There's a row for each tick from `first_tick` on, which is
+// either empty or has a place for each lane of each beat.
+type Agenda<n> {
+  beats: Size,
+  tick: Size,
+  lanes: [Lane; n],
+  first_tick: Size = 0,
+  rows: Deque<List<Way?>> = Deque(),
+}
+
+// Puts a way in each lane where it's the best so far, and says whether there was one.
+fn Agenda.offer(edit self, beat: Size, way: Way) -> Bool {
+  ticks_ahead = way.time / @tick - @first_tick
+  while @rows.size <= ticks_ahead { @rows.push_back([]) }
+  edit row = @rows[ticks_ahead]
+  if row.is_empty() { row = List.filled(@beats * @lanes.size, none) }
+
+  var is_kept = false
+  for at, lane in @lanes {
+    place = beat * @lanes.size + at
+    if row[place] is some(rival) and not lane.prefers(way, rival) { continue }
+    row[place] = way
+    is_kept = true
+  }
+
+  is_kept
 }

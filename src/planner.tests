@@ -1,3 +1,5 @@
+import random
+
 // At this rate a tick is 10 frames.
 const rate = 40
 
@@ -106,4 +108,90 @@ test "no route is better than the one chosen, even when the tempo changes" (
       expect other_cost + F64(other_miss) / 2_000.0 > cost + F64(miss) / 2_000.0 - 1e-9
     }
   }
+}
+
+// A band that speeds up and keeps loose time, at 100 frames a second, and some jumps in its tune.
+fn loose_tune(seed: u32) -> (Grid, List<Jump>) {
+  var rng = random.new(u64(seed)), beats = List<Size>(), end = 0
+
+  // Eight of the shortest beats take less than a quarter of a second.
+  usual = [2, 20, 33, 33, 33, 50][rng.below(6)]
+  for beat in 0..48 {
+    beats.push(end)
+    end += usual - usual * beat / 400 + rng.below(3)
+  }
+
+  jumps = List.filled_by(3 + rng.below(6), _ => {
+    position = rng.below(8)
+    jump(8 * rng.below(6) + position, 8 * rng.below(6) + position, F32(0.35 * rng.float()))
+  })
+
+  (Grid.new(end, beats, [0]), jumps)
+}
+
+fn may_follow(grid: Grid, before: Jump, next: Jump) -> Bool {
+  next.from >= before.to + 8 and grid.beats[next.from] >= grid.beats[before.to] + 25
+}
+
+// Every length that a route can have, if it takes no jump after `latest` frames. Nothing is merged
+// unless it's the same to the frame.
+fn every_length(grid: Grid, jumps: [Jump], latest: Int) -> List<Int> {
+  var lengths = Set<Int>(), seen = Set<(Int, Int)>(), due = List<(Int, Int)>()
+  lengths.add(grid.frames)
+  for at, first in jumps { due.push((at, grid.beats[first.from])) }
+
+  while due.pop() is some((at, time)) {
+    if time > latest or seen.has((at, time)) { continue }
+    seen.add((at, time))
+
+    landing = grid.beats[jumps[at].to]
+    lengths.add(time + grid.frames - landing)
+    for next_at, next in jumps {
+      if may_follow(grid, jumps[at], next) {
+        due.push((next_at, time + grid.beats[next.from] - landing))
+      }
+    }
+  }
+
+  lengths.keys()
+}
+
+fn planned_length(grid: Grid, jumps: [Jump], wanted: Size, tolerance: Size) -> Int {
+  taken = choose_jumps(grid, jumps, 100, wanted, tolerance).map(at => jumps[at])
+  for k in 1..taken.size { expect may_follow(grid, taken[k - 1], taken[k]) }
+  grid.frames + taken.sum(next => grid.beats[next.from] - grid.beats[next.to])
+}
+
+test "with uneven beats, no route is nearer, unless the miss is within an eighth of a second" (
+  seed: u32,
+) {
+  (grid, jumps) = loose_tune(seed)
+  lengths = every_length(grid, jumps, 8 * grid.frames)
+  for step in 0..6 {
+    wanted = (step * 1_000 + Int(seed) % 1_000) * grid.frames / 1_500
+    tolerance = [0, 12, 50][(step + Int(seed)) % 3]
+    least = lengths.map(length => (length - wanted).abs()).min() else panic("no lengths")
+
+    length = planned_length(grid, jumps, wanted, tolerance)
+    expect (length - wanted).abs() <= max(least, max(tolerance, 12))
+    expect planned_length(grid, jumps, length, 0) == length
+  }
+}
+
+// Beat 16 is two frames longer than the rest. So one jump makes a smooth repeat of 160 frames, and
+// the other a rough one of 162.
+fn repeats_for(added: Size, tolerance: Size) -> List<Size> {
+  beats: List<Size> = List.filled_by(48, beat => if beat > 16 { beat * 20 + 2 } else { beat * 20 })
+  jumps = [jump(16, 8), jump(17, 9, 0.3)]
+  choose_jumps(Grid.new(962, beats, [0]), jumps, rate, 962 + added, tolerance)
+}
+
+// The first search alone ends more than a second short.
+test "a length is reached even if every repeat on the way loses to a smoother one" {
+  expect repeats_for(30 * 162, 0) == List.filled(30, 1)
+}
+
+test "a rougher route that's barely nearer is only taken if it meets the wish" {
+  expect repeats_for(2 * 162 + 1, 0) == [0, 1]
+  expect repeats_for(2 * 162 + 1, 1) == [1, 1]
 }

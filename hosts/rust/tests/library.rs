@@ -67,12 +67,15 @@ fn any_length_from_two_minutes_to_an_hour_is_met_within_half_a_phrase() {
 
 #[test]
 fn a_wish_that_is_too_exact_names_a_length_that_can_be_had() {
-    let Err(stet::Error::Failed(OutOfReach { nearest })) =
-        TUNE.plan(&Wish::with_defaults(480 * SECOND, 0))
-    else {
-        panic!("the wish should be out of reach");
-    };
-    assert_eq!(TUNE.plan(&Wish::with_defaults(nearest, 0)).unwrap().frames().unwrap(), nearest);
+    for seconds in (0..900).step_by(40) {
+        let Err(stet::Error::Failed(OutOfReach { nearest })) =
+            TUNE.plan(&Wish::with_defaults(seconds * SECOND, 0))
+        else {
+            panic!("{seconds} seconds should be out of reach");
+        };
+        let route = TUNE.plan(&Wish::with_defaults(nearest, 0)).unwrap();
+        assert_eq!(route.frames().unwrap(), nearest);
+    }
 }
 
 #[test]
