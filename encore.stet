@@ -111,6 +111,19 @@ export fn Tune.plan(self, wish: Wish) -> Route fails OutOfReach {
   // **Length.**
   claim if succeeds { (result.frames() - wish.frames).abs() <= wish.tolerance }
 
+  // A tune that's near enough already is never refused, and no refusal names a worse length.
+  claim if (@grid.frames - wish.frames).abs() <= wish.tolerance { succeeds }
+  claim if fails OutOfReach { nearest } {
+    wish.tolerance < (nearest - wish.frames).abs() <= (@grid.frames - wish.frames).abs()
+  }
+
+  // **No stutter.** Eight beats and a quarter of a second are played from one jump to the next.
+  claim if succeeds {
+    every k in 1..result.jumps.size {
+      result.jumps[k - 1].to + 8 <= result.jumps[k].from and result.pieces[k].frames * 4 >= @rate
+    }
+  }
+
   // **Alike.**
   claim if succeeds {
     every jump in result.jumps {

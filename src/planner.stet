@@ -10,6 +10,8 @@
 // two that it keeps, less than a tick apart, and that stays so however often they're merged again.
 // So it ends within half a tick of the wish, or else as near as any route does.
 
+part planner_facts
+
 import ./grid { Grid }
 import ./route { Jump }
 import ./sound { SampleRate }
@@ -26,6 +28,23 @@ const jump_cost = 0.1
 // What it costs to miss the wanted length by a second, within the tolerance.
 const miss_cost = 0.02
 
+// Says that `taken` has positions in `jumps`, and that each jump has settled before the next.
+pub spec fn is_playable(taken: [Size], grid: Grid, jumps: [Jump], pause: Int) -> Bool {
+  (every at in taken { at < jumps.size }) and every k in 1..taken.size {
+    has_settled(jumps[taken[k - 1]], jumps[taken[k]].from, grid, pause)
+  }
+}
+
+// Says that `beat` is at least eight beats and `pause` frames after a jump has landed.
+pub spec fn has_settled(jump: Jump, beat: Int, grid: Grid, pause: Int) -> Bool {
+  jump.to + 8 <= beat < grid.beats.size and grid.beats[jump.to] + pause <= grid.beats[beat]
+}
+
+// How many frames longer a tune gets by the jumps that are taken.
+pub spec fn added_by(taken: [Size], grid: Grid, jumps: [Jump]) -> Int {
+  taken.sum(at => if jumps.get(at) is some(jump) { route.frames_added(jump, grid) } else { 0 })
+}
+
 // Returns positions in `jumps`, in the order they're taken. They make the cheapest route that was
 // found within `tolerance` of `wanted` frames, or failing that, the nearest.
 pub fn choose_jumps(
@@ -35,14 +54,19 @@ pub fn choose_jumps(
   wanted: Size,
   tolerance: Size,
 ) -> List<Size> {
+  claim is_playable(result, grid, jumps, Int(rate).ceil_div(4))
+
+  // Jumps are never taken only to end up further from the wish.
+  claim (grid.frames + added_by(result, grid, jumps) - wanted).abs()
+    <= max(tolerance, (grid.frames - wanted).abs())
+
   goal = Goal { wanted, tolerance, rate }
   tick = Int(rate).ceil_div(ticks_per_second)
-  exits = exits_by_beat(grid, jumps, tick)
 
-  smooth = search(grid, exits, goal, tick, [Lane.smoothest])
+  smooth = search(grid, jumps, goal, tick, [Lane.smoothest])
   if smooth.rank.excess == 0 { return smooth.taken }
 
-  wide = search(grid, exits, goal, tick, [Lane.earliest, :latest])
+  wide = search(grid, jumps, goal, tick, [Lane.earliest, :latest])
   if wide.rank.excess == 0 { return wide.taken }
 
   // The second search pays no heed to smoothness, so a gain that nobody could notice isn't worth
@@ -55,26 +79,55 @@ data Found { taken: List<Size>, rank: Rank }
 
 // The goal decides when to stop, but never which ways are followed. That's why a length that was
 // found for one wish is found again when it's asked for.
-fn search<n>(grid: Grid, exits: [List<Exit>], goal: Goal, tick: Size, lanes: [Lane; n]) -> Found {
+fn search<n>(grid: Grid, jumps: [Jump], goal: Goal, tick: Size, lanes: [Lane; n]) -> Found {
+  claim is_ranked(result.taken, result.rank, goal, grid, jumps, tick)
+
+  exits = exits_by_beat(grid, jumps, tick)
   var agenda = Agenda { beats: grid.beats.size, tick, lanes }, trail = List<Step>()
   var best = goal.rank(grid.frames, 0.0), last_step: Step? = none
   _ = agenda.offer(0, Way { time: grid.beats[0], cost: 0.0, step: none })
 
   while not agenda.rows.is_empty() {
+    invariant is_trail(trail)
+    invariant agenda.is_sound(trail, grid, jumps, tick)
+    invariant if last_step is some(last) { is_linked(last, trail) }
+    invariant is_ranked(taken_up_to(last_step), best, goal, grid, jumps, tick)
+
     // Past the wanted length, stop once even a route with no cost couldn't do better.
     now = agenda.first_tick * tick
     if now > goal.wanted and not goal.rank(now, 0.0).beats(best) { break }
 
     for place in 0..agenda.rows[0].size {
+      invariant is_trail(trail)
+      invariant agenda.is_sound(trail, grid, jumps, tick)
+      invariant if last_step is some(last) { is_linked(last, trail) }
+      invariant is_ranked(taken_up_to(last_step), best, goal, grid, jumps, tick)
+
       way = agenda.rows[0][place] else continue
       beat = place / lanes.size
+      prove identical(agenda.way_at(0, place), way)
+      prove leads_to(way, beat, trail, grid, jumps, tick)
       if beat + 1 < grid.beats.size {
         onward = Way { ..way, time: way.time + grid.beats[beat + 1] - grid.beats[beat] }
         _ = agenda.offer(beat + 1, onward)
       }
 
       for exit in exits[beat] {
-        step = Step { jump: exit.jump, before: way.step }
+        invariant is_trail(trail)
+        invariant agenda.is_sound(trail, grid, jumps, tick)
+        invariant if last_step is some(last) { is_linked(last, trail) }
+        invariant is_ranked(taken_up_to(last_step), best, goal, grid, jumps, tick)
+        invariant leads_to(way, beat, trail, grid, jumps, tick)
+
+        step = Step {
+          jump: exit.jump,
+          before: way.step,
+          taken: proof_only(taken_by(way.step, trail) + [exit.jump]),
+        }
+
+        prove is_exit(exit, beat, grid, jumps, tick)
+        prove is_playable(step.taken, grid, jumps, tick)
+        prove added_by(step.taken, grid, jumps) == way.time - exit.landing
         cost = way.cost + exit.cost
         rank = goal.rank(way.time + grid.frames - exit.landing, cost)
         if rank.beats(best) { (best, last_step) = (rank, step) }
@@ -85,8 +138,7 @@ fn search<n>(grid: Grid, exits: [List<Exit>], goal: Goal, tick: Size, lanes: [La
       }
     }
 
-    _ = agenda.rows.pop_front()
-    agenda.first_tick += 1
+    agenda.advance()
   }
 
   Found { taken: retrace(trail, last_step), rank: best }
@@ -110,6 +162,11 @@ fn Rank.beats(self, other: Rank) -> Bool {
 data Exit { jump: Size, cost: F64, landing: Size, settled: Size? }
 
 fn exits_by_beat(grid: Grid, jumps: [Jump], tick: Size) -> List<List<Exit>> {
+  claim result.size == grid.beats.size
+  claim every beat, leaving in result {
+    every exit in leaving { is_exit(exit, beat, grid, jumps, tick) }
+  }
+
   var exits = List.filled(grid.beats.size, List<Exit>())
   for at, jump in jumps {
     landing = grid.beats[jump.to]
@@ -132,12 +189,19 @@ fn exits_by_beat(grid: Grid, jumps: [Jump], tick: Size) -> List<List<Exit>> {
 // One way to reach a beat: the frame at which it's due, and the last jump so far, in the trail.
 data Way { time: Size, cost: F64, step: Size? }
 
-// A jump that a way took, and where the one before it is in the trail.
-data Step { jump: Size, before: Size? }
+// A jump that a way took, and where the one before it is in the trail. Proofs also see all the
+// jumps up to this one.
+data Step { jump: Size, before: Size?, taken: ProofOnly<List<Size>> }
 
 fn retrace(trail: [Step], last: Step?) -> List<Size> {
+  proved require is_trail(trail) and if last is some(step) { is_linked(step, trail) }
+  claim result == taken_up_to(last)
+
   var taken = List<Size>(), next = last
   while next is some(step) {
+    invariant if next is some(due) { is_linked(due, trail) }
+    invariant taken_up_to(next) + taken.reversed() == taken_up_to(last)
+
     taken.push(step.jump)
     next = step.before.map(at => trail[at])
   }
@@ -168,6 +232,11 @@ type Agenda<n> {
 
 // Puts a way in each lane where it's the best so far, and says whether there was one.
 fn Agenda.offer(edit self, beat: Size, way: Way) -> Bool {
+  claim every row: Int, place: Int {
+    identical(@way_at(row, place), (old self).way_at(row, place))
+      or (result and place / n == beat and identical(@way_at(row, place), way))
+  }
+
   ticks_ahead = way.time / @tick - @first_tick
   while @rows.size <= ticks_ahead { @rows.push_back([]) }
   edit row = @rows[ticks_ahead]
@@ -182,4 +251,13 @@ fn Agenda.offer(edit self, beat: Size, way: Way) -> Bool {
   }
 
   is_kept
+}
+
+fn Agenda.advance(edit self) {
+  claim every row: Int, place: Int {
+    if @way_at(row, place) is some(way) { identical((old self).way_at(row + 1, place), way) }
+  }
+
+  _ = @rows.pop_front()
+  @first_tick += 1
 }

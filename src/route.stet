@@ -83,16 +83,24 @@ pub spec fn fade_for(jump: Jump, grid: Grid, longest: Int) -> Int {
   min(longest, min(before_from, before_to))
 }
 
+// How many frames longer a jump makes the tune. It's negative for a jump ahead.
+pub spec fn frames_added(jump: Jump, grid: Grid) -> Int {
+  (grid.beats.get(jump.from) else 0) - (grid.beats.get(jump.to) else 0)
+}
+
 // Plays from the start of the recording to its end, taking each jump in turn.
 pub fn Route.new(grid: Grid, channels: Channels, jumps: [Jump], longest_fade: Size) -> Route {
   proved require every jump in jumps { grid.allows(jump.from, jump.to) }
-  require every k in 1..jumps.size { jumps[k - 1].to < jumps[k].from }
+  proved require every k in 1..jumps.size { jumps[k - 1].to < jumps[k].from }
   claim identical(result.jumps, jumps) and result.grid == grid and result.channels == channels
   claim every piece in result.pieces { piece.fade <= longest_fade }
+  claim result.frames() == grid.frames + jumps.sum(jump => frames_added(jump, grid))
   claim every k, jump in jumps { result.pieces[k].fade == fade_for(jump, grid, longest_fade) }
 
   var pieces = List<Piece>(), start: Size = 0, source: Size = 0
-  for jump in jumps {
+  for k, jump in jumps {
+    invariant start - source == jumps[..k].sum(done => frames_added(done, grid))
+
     frames = grid.beats[jump.from] - source
 
     // The fade is over when the beat falls, so that its attack is heard once and at full strength.
