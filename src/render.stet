@@ -75,7 +75,6 @@ export fn Route.render(self, samples: [F32], start: Size, edit buffer: [F32]) ->
 
   if buffer.size % @channels != 0 { fail :partial_frame }
 
-  end = start + buffer.size / @channels
   for k, piece in @pieces {
     invariant every j in 0..k { is_copied(@pieces[j], @channels, samples, start, buffer) }
     invariant every j in 0..min(k, @jumps.size) {
@@ -93,44 +92,13 @@ export fn Route.render(self, samples: [F32], start: Size, edit buffer: [F32]) ->
       identical(buffer[at], (old buffer)[at])
     }
 
-    piece_end = piece.start + piece.frames
-    fade_start = piece_end - piece.fade
-
-    first = max(start, piece.start)
-    last = min(end, fade_start)
-    if first < last {
-      source = piece.source + first - piece.start
-      buffer[(first - start) * @channels..(last - start) * @channels].copy_from(
-        samples[source * @channels..(source + last - first) * @channels]
-      )
-    }
-
-    fade_first = max(start, fade_start)
-    fade_last = min(end, piece_end)
-    if fade_first < fade_last {
-      leaving = piece.source + fade_first - piece.start
-      arriving = @pieces[k + 1].source + fade_first - piece_end
-      frames = fade_last - fade_first
-      crossfade(
-        samples[leaving * @channels..(leaving + frames) * @channels],
-        samples[arriving * @channels..(arriving + frames) * @channels],
-        @channels,
-        fade_first - fade_start,
-        piece.fade,
-        edit buffer[(fade_first - start) * @channels..(fade_last - start) * @channels],
-      )
-    }
-
-    prove if k < @jumps.size {
-      is_faded(piece, @pieces[k + 1], @channels, samples, start, buffer)
-    }
-
-    prove every j in 0..min(k, @jumps.size) {
-      is_faded(@pieces[j], @pieces[j + 1], @channels, samples, start, buffer)
+    write_copy(piece, @channels, samples, start, edit buffer)
+    if k < @jumps.size {
+      write_fade(piece, @pieces[k + 1], @channels, samples, start, edit buffer)
     }
   }
 
-  max(min(end, @frames()) - start, 0)
+  max(min(buffer.size / @channels, @frames() - start), 0)
 }
 
 // Says that whatever the buffer holds of a piece, short of its fade, is the recording's own bits.
@@ -177,6 +145,89 @@ spec fn blend(leaving: F32, arriving: F32, done: Int, fade: Int) -> F32 {
 
 spec fn is_unclipped(samples: [F32]) -> Bool {
   every sample in samples { sample.abs() <= 1.0 }
+}
+
+// Writes as much of a piece, short of its fade, as falls in a buffer that begins at frame `start`.
+fn write_copy(piece: Piece, channels: Channels, samples: [F32], start: Size, edit buffer: [F32]) {
+  proved require buffer.size % channels == 0
+  proved require (piece.source + piece.frames) * channels <= samples.size
+  claim is_copied(piece, channels, samples, start, buffer)
+  claim writes_only(
+    piece.start - start,
+    piece.frames - piece.fade,
+    channels,
+    samples,
+    old buffer,
+    buffer,
+  )
+
+  first = max(start, piece.start)
+  frames = min(start + buffer.size / channels, piece.start + piece.frames - piece.fade) - first
+  if frames <= 0 { return }
+
+  source = piece.source + first - piece.start
+  buffer[(first - start) * channels..(first - start + frames) * channels].copy_from(
+    samples[source * channels..(source + frames) * channels]
+  )
+}
+
+// Says that only `frames` frames from `first` on have changed, and that no clipping was added
+// there.
+spec fn writes_only(
+  first: Int,
+  frames: Int,
+  channels: Int,
+  samples: [F32],
+  before: [F32],
+  after: [F32],
+) -> Bool {
+  after.size == before.size and every at in 0..after.size {
+    if first * channels <= at < (first + frames) * channels {
+      if is_unclipped(samples) { after[at].abs() <= 1.0 }
+    } else {
+      identical(after[at], before[at])
+    }
+  }
+}
+
+// Writes as much of a piece's fade as falls in a buffer that begins at frame `start`.
+fn write_fade(
+  piece: Piece,
+  next: Piece,
+  channels: Channels,
+  samples: [F32],
+  start: Size,
+  edit buffer: [F32],
+) {
+  proved require buffer.size % channels == 0
+  proved require piece.fade <= min(piece.frames, next.source)
+    and next.start == piece.start + piece.frames
+  proved require max(piece.source + piece.frames, next.source) * channels <= samples.size
+  claim is_faded(piece, next, channels, samples, start, buffer)
+  claim writes_only(
+    next.start - piece.fade - start,
+    piece.fade,
+    channels,
+    samples,
+    old buffer,
+    buffer,
+  )
+
+  fade_start = next.start - piece.fade
+  first = max(start, fade_start)
+  frames = min(start + buffer.size / channels, next.start) - first
+  if frames <= 0 { return }
+
+  leaving = piece.source + first - piece.start
+  arriving = next.source + first - next.start
+  crossfade(
+    samples[leaving * channels..(leaving + frames) * channels],
+    samples[arriving * channels..(arriving + frames) * channels],
+    channels,
+    first - fade_start,
+    piece.fade,
+    edit buffer[(first - start) * channels..(first - start + frames) * channels],
+  )
 }
 
 // Writes a part of a crossfade of `fade` frames, of which `done` come before `out`.
