@@ -7,15 +7,16 @@
   gives a tolerance. If no route is found within it, the call fails and names the nearest length.
 - **May a jump join phrases of different lengths?** Only on their first beat. In the middle, it would
   change the length of a phrase that the dancers have already begun.
-- **What's a convincing jump on a real record?** The default limit was set on a synthesized band. It
-  needs a teacher's ear.
+- **What's a convincing jump on a real record?** The default limit was set on a synthesized band, and
+  lets through some jumps between close but different chords (README.md has the counts). A limit of 0.25
+  stops most of those, and most good jumps too. The default stays at 0.35 until a teacher has listened.
 
 ## Rules that must always hold
 1. Dancers never lose their count: a jump lands at the same position within a phrase that it left.
 2. Every phrase is whole: once it has begun, it lasts as many beats as it does in the recording.
 3. The longer tune opens and ends exactly as the recording does.
 4. Outside the short crossfades, every sample is an exact copy of a sample of the recording.
-5. A jump only joins bars that sound alike.
+5. A jump only joins bars that sound alike. Their measured difference is never over the player's limit.
 6. Nobody is handed a tune whose length is further from their wish than they allowed.
 7. With a tolerance of an eighth of a second or more, a wish is only refused if no route through the
    offered jumps meets it. The nearest length that a refusal names can be had, and no route is nearer

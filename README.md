@@ -59,6 +59,24 @@ For three minutes of CD audio, analysis takes about 0.1 s on one core, planning 
 rendering them 20 ms. Planning time and memory grow with the length: ten hours take about a second.
 A wish that's out of reach, or nearly so, is searched for twice, and takes about four times as long.
 
+## How alike the bars are
+
+A small difference doesn't guarantee the same chords. These are the jumps offered at the default limit,
+in eight takes by each of two synthesized bands:
+
+| Band | Jumps | With another chord within a bar of the splice | Going on with another chord than was due |
+|-|-:|-:|-:|
+| The demo's, on which the limit was set | 376 | 16 | 8 |
+| Two chords to a bar, close ones such as C6 and A minor, and reverberation | 458 | 42 | 8 |
+
+Most are off by one beat at the edge of the two bars, and none landed on a wrong note. But a plan can
+take such a jump, as one of the 16 eight-minute routes did. On a third band like the second, which isn't
+in the tests, 14 of 540 jumps went on with other chords, at differences of 0.28 to 0.35.
+
+At a limit of 0.25, no jump of these bands went on with another chord, but only about a fifth of the
+jumps were left. So listen to the splices before a class, and try 0.25 first on a tune with close
+chords. Nobody has yet listened to the result, or tried the default limit on real records.
+
 ## What's proved
 
 For every route that `plan` returns, by the marks that you gave:

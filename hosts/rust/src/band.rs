@@ -15,12 +15,22 @@ const E7: Chord = [52, 56, 59, 62];
 const F6: Chord = [53, 57, 60, 62];
 const G7: Chord = [55, 59, 62, 65];
 const A7: Chord = [57, 61, 64, 67];
+const AM: Chord = [45, 48, 52, 57];
+const EM7: Chord = [52, 55, 59, 62];
+const FM6: Chord = [53, 56, 60, 62];
 
 // A chord for each bar.
 const INTRO: &[Chord] = &[G7, G7, DM7, G7];
 const VERSE: &[Chord] = &[C6, A7, DM7, G7, C7, F6, G7, C6];
 const BRIDGE: &[Chord] = &[E7, E7, A7, A7, D7, D7, G7, G7];
 const ENDING: &[Chord] = &[F6, G7, C6, C6];
+
+// Two chords to a bar, with many that share most of their notes, such as C6 and A minor.
+const CLOSE_INTRO: &[Chord] = &[C6, AM, DM7, G7, EM7, A7, DM7, G7];
+const CLOSE_FIRST: &[Chord] = &[C6, AM, DM7, G7, C6, AM, DM7, G7, C6, C7, F6, FM6, C6, AM, DM7, G7];
+const CLOSE_SECOND: &[Chord] = &[AM, C6, F6, G7, EM7, AM, DM7, G7, C6, C7, F6, FM6, C6, G7, C6, C6];
+const CLOSE_BRIDGE: &[Chord] = &[E7, E7, AM, AM, F6, DM7, C6, AM, D7, D7, AM, D7, DM7, F6, G7, G7];
+const CLOSE_ENDING: &[Chord] = &[C6, AM, F6, FM6, C6, G7, C6, C6];
 
 // The strength of each overtone.
 const BASS: &[f32] = &[1.0, 0.5, 0.2];
@@ -33,22 +43,51 @@ const RATE: u32 = 44_100;
 /// Plays an intro, some choruses in AABA form and an ending, and says which chord each beat had.
 /// Four choruses take three minutes. `detune` is in semitones, as on a record that runs fast.
 pub fn play(choruses: usize, seed: u32, detune: f32) -> (Recording, Vec<Chord>) {
-    let mut phrases = vec![(INTRO, None)];
-    for chorus in 0..choruses {
-        let lead = if chorus % 3 == 0 { TRUMPET } else { CLARINET };
-        phrases.extend([VERSE, VERSE, BRIDGE, VERSE].map(|bars| (bars, Some(lead))));
+    perform(INTRO, [VERSE, VERSE, BRIDGE, VERSE], ENDING, 4, choruses, seed, detune)
+}
+
+/// Plays a tune that's harder to follow, in a hall. The default limit wasn't set on this one.
+pub fn play_close_harmony(choruses: usize, seed: u32) -> (Recording, Vec<Chord>) {
+    let chorus = [CLOSE_FIRST, CLOSE_SECOND, CLOSE_BRIDGE, CLOSE_SECOND];
+    let (mut tape, chords) = perform(CLOSE_INTRO, chorus, CLOSE_ENDING, 2, choruses, seed, 0.0);
+
+    // Each echo comes round again, at about half its strength.
+    let dry = tape.samples.clone();
+    for delay in [1_913, 2_749, 3_571, 4_447] {
+        let mut echo = vec![0.0; dry.len()];
+        for at in 2 * delay..dry.len() {
+            echo[at] = dry[at - 2 * delay] + 0.55 * echo[at - 2 * delay];
+            tape.samples[at] += 0.2 * echo[at];
+        }
     }
-    phrases.push((ENDING, Some(TRUMPET)));
+    (tape, chords)
+}
+
+fn perform(
+    intro: &[Chord],
+    chorus: [&[Chord]; 4],
+    ending: &[Chord],
+    chord_beats: usize,
+    choruses: usize,
+    seed: u32,
+    detune: f32,
+) -> (Recording, Vec<Chord>) {
+    let mut phrases = vec![(intro, None)];
+    for count in 0..choruses {
+        let lead = if count % 3 == 0 { TRUMPET } else { CLARINET };
+        phrases.extend(chorus.map(|changes| (changes, Some(lead))));
+    }
+    phrases.push((ending, Some(TRUMPET)));
 
     let tape = Recording { channels: 2, rate: RATE, ..Recording::default() };
     let mut band = Band { tape, seed, detune, now: RATE as usize / 4 };
     let mut chords = Vec::new();
-    for (index, (bars, lead)) in phrases.iter().enumerate() {
+    for (index, (changes, lead)) in phrases.iter().enumerate() {
         band.tape.phrase_starts.push(chords.len());
         let tempo = 178.0 + 7.0 * index as f32 / phrases.len() as f32;
-        for beat in 0..bars.len() * 4 {
-            chords.push(bars[beat / 4]);
-            band.beat(bars[beat / 4], beat % 4, *lead, tempo);
+        for beat in 0..changes.len() * chord_beats {
+            chords.push(changes[beat / chord_beats]);
+            band.beat(changes[beat / chord_beats], beat % chord_beats, *lead, tempo);
         }
     }
 

@@ -45,7 +45,7 @@ fn three_minutes_last_through_an_eight_minute_exercise() {
 }
 
 #[test]
-fn every_jump_goes_on_with_the_chords_that_were_due() {
+fn in_three_takes_every_jump_goes_on_with_the_chords_that_were_due() {
     for (seed, detune) in [(1, 0.0), (2, 0.5), (3, -0.25)] {
         let (recording, chords) = band::play(4, seed, detune);
         let limit = Wish::with_defaults(0, 0).max_difference;
