@@ -195,3 +195,18 @@ test "a rougher route that's barely nearer is only taken if it meets the wish" {
   expect repeats_for(2 * 162 + 1, 0) == [0, 1]
   expect repeats_for(2 * 162 + 1, 1) == [1, 1]
 }
+
+test "a wish that a smooth route meets isn't met by a rough one of nearly the same length" {
+  var beats: List<Size> = List.filled_by(48, beat => beat * 20 + 4)
+  beats[16] += 1
+  beats[17] -= 1
+
+  // The repeats last 160, 161 and 159 frames, so the smooth one is neither earliest nor latest.
+  jumps = [jump(18, 10), jump(16, 8, 0.3), jump(17, 9, 0.3)]
+  expect choose_jumps(Grid.new(960, beats, [0]), jumps, rate, 960 + 3 * 160, 5) == [0, 0, 0]
+}
+
+test "a jump may follow another after just a quarter of a second, but no sooner" {
+  (frames_per_second, taken) = each((1_280, 2), (1_281, 1))
+  expect choose_jumps(steady(), [jump(28, 12)], u32(frames_per_second), 1_600, 0).size == taken
+}

@@ -88,6 +88,50 @@ test "every channel is heard, and as well as any other" {
   }
 }
 
+test "a beat is heard at both of its ends, and not in the middle of its neighbors" {
+  (at, is_heard) = each((3_500, false), (4_050, true), (4_850, true), (5_400, false))
+  burst = band.play([Chord { root: 0, frames: 100 }]).samples
+
+  // The marks are within a window of the recording's ends, in two channels.
+  samples = List.filled_by(2 * 6_001, sample => burst.get(sample / 2 - at) else 0.0)
+  sounds = describe(samples, [0, 3_000, 4_000, 5_000, 6_000], 2)
+  expect (squared_distance(sounds[2].harmony, sounds[0].harmony) > 0.1) == is_heard
+}
+
+test "a chord sounds the same wherever it is in the tune" {
+  played = band.play(List.filled(12, Chord { ..a_major, frames: 1_024 }))
+  sounds = describe(played.samples, played.beats)
+  for sound in sounds[2..] { expect sound.difference(sounds[2]) < 1e-10 }
+
+  // The first beat's window begins in silence, and the second's tone color takes in the first.
+  for sound in sounds[..2] { expect sound.difference(sounds[2]) < 1e-4 }
+}
+
+test "chords are told apart in a quiet passage, but not far below the rest of the tune" {
+  (level, is_heard) = each((0.003, true), (0.000_1, false))
+  quiet = [Chord { root: 0, level }, Chord { root: 6, level }]
+  played = band.play(List.filled(40, a_major) + List.filled(2, quiet[0]) + quiet + quiet)
+  sounds = describe(played.samples, played.beats)
+  difference = squared_distance(sounds[42].harmony, sounds[43].harmony)
+  expect if is_heard { difference > 0.6 } else { difference < 0.01 }
+}
+
+test "harmony is heard from 110 Hz for four octaves, and tone color up to 10 kHz" {
+  expect [100.0, 110.0, 1_661.0, 1_760.0].map(hertz => slot_at(hertz, 44_100).note is not none)
+    == [false, true, true, false]
+  expect [0.0, 20.0, 9_900.0, 10_100.0].map(hertz => slot_at(hertz, 44_100).band is not none)
+    == [false, true, true, false]
+  expect slot_at(1_990.0, 4_000).band == u8(bands - 1)
+}
+
+test "a band hides faint sound in the bands on both sides of it" {
+  var alone = Power {}
+  alone.bands[8] = 1.0
+  var with_more = copy alone
+  with_more.bands[each(7, 9)] = 0.09
+  expect tone_of([with_more], 1e-5) == tone_of([alone], 1e-5)
+}
+
 test "silence sounds like silence" {
   sounds = describe(List.filled(3_000, F32(0)), [0, 1_000, 2_000])
   expect sounds[0].difference(sounds[1]) == 0.0
