@@ -58,6 +58,8 @@ export fn Tune.analyze(
 ) -> Tune fails grid.BadMarks | BadSample {
   require samples.size % channels == 0, "the samples end in the middle of a frame"
 
+  claim never panics
+
   // No good recording is turned away.
   claim succeeds
     == (samples.all(sample => sample.is_finite())
@@ -80,6 +82,8 @@ export fn Tune.analyze(
 
 // The jumps that a plan with this `max_difference` chooses among.
 export fn Tune.jumps(self, max_difference: Difference) -> List<Jump> {
+  claim never panics
+
   // **Count,** **whole phrases,** and **opening and ending.**
   claim every jump in result {
     @grid.keeps_count(jump.from, jump.to) and @grid.spares_both_ends(jump.from, jump.to)

@@ -12,6 +12,7 @@ pub type Transform {
   cosines: List<F32>,
   sines: List<F32>,
 }
+  claim @cosines.size == 1 << @bits and @sines.size == 1 << @bits
 
 pub fn Transform.new(bits: Bits) -> Transform {
   var cosines = List.filled(1 << bits, F32(0)), sines = List.filled(1 << bits, F32(0))

@@ -122,7 +122,10 @@ fn tone_of(nearby: [Power], floor: F64) -> [F32; bands] {
 data Power { notes: [F64; notes] = [0.0; notes], bands: [F64; bands] = [0.0; bands] }
 
 // The note and the band that one of the transform's slots belongs to.
-data Slot { note: u8?, band: u8? }
+data Slot { note: Note?, band: Band? }
+
+type Note = u8 where it < notes
+type Band = u8 where it < bands
 
 type Meter {
   transform: Transform,
@@ -133,6 +136,10 @@ type Meter {
   imaginary: List<F32>,
   power: List<F32>,
 }
+  claim @window.size == @transform.size() and @slots.size == @window.size
+  claim @real.size == @window.size
+    and @imaginary.size == @window.size
+    and @power.size == @window.size
 
 fn Meter.new(rate: SampleRate, frames: Size, peak: F32) -> Meter {
   // A window of at least an eighth of a second tells notes apart, roughly so in the bass, and fits
@@ -159,8 +166,8 @@ fn slot_at(hertz: F64, rate: SampleRate) -> Slot {
   note = (F64(pitch_classes) * (hertz / lowest_note).log2()).round()
   band = (F64(bands) * mel(hertz) / mel(min(highest_tone, F64(rate) / 2.0))).floor()
   Slot {
-    note: note.to_int(0, notes - 1).map(n => u8(n)),
-    band: band.to_int(0, bands - 1).map(n => u8(n)),
+    note: note.to_int(0, notes - 1).map(n => Note(n)),
+    band: band.to_int(0, bands - 1).map(n => Band(n)),
   }
 }
 
