@@ -2,6 +2,9 @@
 fn small_grid() -> Grid { Grid.new(80, [5, 15, 25, 28, 38, 48, 58, 68], [0, 2, 4, 6]) }
 
 fn through(jumps: [(Size, Size)], channels: Channels = 1) -> Route {
+  require jumps.all(((from, to)) => small_grid().allows(from, to)) catch _ { false }
+  require every k in 1..jumps.size { jumps[k - 1].1 < jumps[k].0 }
+
   Route.new(
     small_grid(),
     channels,
