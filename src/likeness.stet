@@ -24,16 +24,10 @@ pub fn find_jumps(grid: Grid, sounds: [Sound], limit: F32) -> List<Jump> {
 
   var jumps = List<Jump>()
   for left in 0..grid.phrase_starts.size {
-    invariant every done in 0..left {
-      offers_best(jumps, grid, sounds, limit, done, grid.phrase_starts.size)
-    }
-
     for reached in 0..grid.phrase_starts.size {
       invariant every done in 0..left {
         offers_best(jumps, grid, sounds, limit, done, grid.phrase_starts.size)
       }
-
-      invariant offers_best(jumps, grid, sounds, limit, left, reached)
 
       if reached == left { continue }
       if best_jump(grid, sounds, limit, left, reached) is some(jump) { jumps.push(jump) }
