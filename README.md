@@ -79,21 +79,42 @@ chords. Nobody has yet listened to the result, or tried the default limit on rea
 
 ## What's proved
 
-For every route that `plan` returns, by the marks that you gave:
-- A jump lands at the same position within a phrase that it left. Unless that's the first beat, the two
-  phrases are equally long. The sound is cut exactly on those beats.
+The proofs go by the marks that you gave, and assume that memory doesn't run out.
+
+For every jump that `jumps` lists, or that a route takes:
+- It lands at the same position within a phrase that it left. Unless that's the first beat, the two
+  phrases are equally long.
+- Its difference is the one that was measured between its own two bars, and isn't over your limit. What
+  that measure hears is only tested.
+
+If two different phrases can be joined within your limit, `jumps` lists a jump between them with the
+least difference.
+
+For every route that `plan` returns:
+- The sound is cut exactly on the jumps' beats, and at least eight beats and a quarter of a second are
+  played from one jump to the next.
 - Everything up to the end of the first phrase, and everything from the start of the last, is rendered
   bit for bit at the two ends of the longer tune.
 - Outside the crossfades, every rendered sample is a bit-for-bit copy of the one that the route names,
-  whatever the buffer's size or starting frame. No crossfade is longer than 20 ms.
-- No jump's reported difference is over your limit.
+  whatever the buffer's size or starting frame.
+- Each jump has a crossfade of 20 ms, or of the beat before either end if that's shorter. It goes in even
+  steps from what was playing to what leads up to the new beat, and ends as that beat falls.
+- `render` writes every frame that it counts, and leaves the rest of the buffer alone. If the recording's
+  samples are within ±1, so are all those that it writes.
 
 `analyze` refuses no recording that has whole frames, finite samples, and at least one phrase, with marks
-in order and in range. `render` never panics, and a call that it refuses writes nothing.
+in order and in range. `plan` never refuses a wish that the recording itself meets, and a refusal never
+names a length that's further from the wish than the recording's. `analyze`, `jumps` and `render` never
+panic on arguments that they accept. `render` doesn't allocate, and a call that it refuses writes nothing.
 
-**Checked on every call:** the route's length is within your tolerance, and its jumps follow in order.
+**Checked on every call:** the route's length is within your tolerance.
 
-**Only tested:** that a small difference means that bars sound alike, that jumps and a route are found at
-all, that the route is the smoothest or the nearest, the shape of the crossfade, that it can't clip, and
-the Rust caller. The tests use synthesized music. Nobody has yet listened to the result, or tried the
-default limit on real records.
+**Only tested,** all on synthesized music or made-up marks:
+- That a small difference means that bars sound alike, with the exceptions counted above, and that a tune
+  has any jumps at all.
+- That `plan` finds a route where one exists, given a tolerance of an eighth of a second, and that
+  `nearest` can be had, and is the nearest or within an eighth of a second of the wish. These are
+  compared with every possible length, on small tunes with uneven beats.
+- That the route is the smoothest. It's compared with every route only where beats last whole quarters of
+  a second. With other beats a smoother route may exist, and nothing bounds how much smoother.
+- That `plan` ends and doesn't panic, that a crossfade stays between its two samples, and the Rust caller.

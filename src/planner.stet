@@ -69,8 +69,7 @@ pub fn choose_jumps(
   wide = search(grid, jumps, goal, tick, [Lane.earliest, :latest])
   if wide.rank.excess == 0 { return wide.taken }
 
-  // The second search pays no heed to smoothness, so a gain that nobody could notice isn't worth
-  // it.
+  // The second search's routes can be much rougher, which a gain too small to notice isn't worth.
   is_close = 2 * (smooth.rank.excess + tolerance) < tick
   if not is_close and wide.rank.beats(smooth.rank) { wide.taken } else { smooth.taken }
 }
