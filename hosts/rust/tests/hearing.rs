@@ -1,0 +1,53 @@
+//! Changes a recording in ways that leave its music alone, and expects the same routes.
+
+use practice::{band, Recording};
+use std::f64::consts::PI;
+use stet_encore::Wish;
+
+/// How many jumps it takes to last two, five and eight minutes, or none where that's refused.
+fn jumps_taken(recording: &Recording) -> [Option<usize>; 3] {
+    let (tune, second) = (recording.analyze().unwrap(), recording.rate as usize);
+    [120, 300, 480].map(|seconds| {
+        let route = tune.plan(&Wish::with_defaults(seconds * second, 6 * second)).ok()?;
+        Some(route.list_jumps().unwrap().len())
+    })
+}
+
+/// Converts a stereo recording to another rate, through a windowed sinc.
+fn resample(recording: &Recording, rate: u32) -> Recording {
+    const REACH: usize = 16;
+    const PHASES: usize = 512;
+
+    let step = f64::from(recording.rate) / f64::from(rate);
+    let cutoff = 0.9 * step.recip().min(1.0);
+    let weight = |distance: f64| {
+        let sinc =
+            if distance == 0.0 { cutoff } else { (PI * cutoff * distance).sin() / (PI * distance) };
+        (sinc * (PI * distance / (2 * REACH) as f64).cos().powi(2)) as f32
+    };
+    let filters: Vec<[f32; 2 * REACH]> = (0..PHASES)
+        .map(|phase| (REACH - 1) as f64 + phase as f64 / PHASES as f64)
+        .map(|center| std::array::from_fn(|tap| weight(tap as f64 - center)))
+        .collect();
+
+    let padded = [&[0.0; 2 * (REACH - 1)][..], &recording.samples, &[0.0; 2 * REACH]].concat();
+    let convert = |frame: usize| (frame as f64 / step) as usize;
+    let samples = (0..2 * convert(recording.samples.len() / 2)).map(|at| {
+        let time = (at / 2) as f64 * step;
+        let filter = &filters[(time.fract() * PHASES as f64) as usize];
+        let nearby = padded[2 * time as usize + at % 2..].iter().step_by(2);
+        nearby.zip(filter).map(|(sample, weight)| sample * weight).sum()
+    });
+
+    let beats = recording.beats.iter().map(|&frame| convert(frame)).collect();
+    Recording { samples: samples.collect(), rate, beats, ..recording.clone() }
+}
+
+#[test]
+fn a_tune_is_stretched_as_well_at_other_sample_rates() {
+    let (cd, _) = band::play(4, 3, 0.3);
+    assert_eq!(jumps_taken(&cd), [Some(3), Some(1), Some(3)]);
+    for rate in [32_000, 48_000] {
+        assert_eq!(jumps_taken(&resample(&cd, rate)), [Some(3), Some(1), Some(3)], "at {rate} Hz");
+    }
+}
