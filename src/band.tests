@@ -11,18 +11,23 @@ pub data Chord { root: Int, bright: F64 = 0.0, level: F64 = 0.1, frames: Size = 
 // A recording in one channel, and the frame on which each beat falls.
 pub data Take { samples: List<F32> = [], beats: List<Size> = [] }
 
-pub fn play(chords: [Chord]) -> Take {
+// The chords last as long at any `recording_rate`, since their frames are counted at `rate`.
+pub fn play(chords: [Chord], recording_rate: Int = rate) -> Take {
   var played = Take {}
   for chord in chords {
     played.beats.push(played.samples.size)
-    speeds = [0, 4, 7].map(step => tau * 220.0 * (F64(chord.root + step) / 12.0).exp2() / F64(rate))
-    for at in 0..chord.frames {
+    frames = chord.frames * recording_rate / rate
+    speeds = [0, 4, 7].map(step => {
+      tau * 220.0 * (F64(chord.root + step) / 12.0).exp2() / F64(recording_rate)
+    })
+
+    for at in 0..frames {
       var sum = 0.0
       for speed in speeds {
         sum += (speed * F64(at)).sin() + chord.bright * (4.0 * speed * F64(at)).sin()
       }
 
-      swell = (tau / 2.0 * F64(at) / F64(chord.frames)).sin()
+      swell = (tau / 2.0 * F64(at) / F64(frames)).sin()
       played.samples.push(F32(chord.level * swell * sum))
     }
   }

@@ -73,6 +73,22 @@ test "neither the recording's level nor channels that cancel out make a differen
   }
 }
 
+// A chord whose notes are all between 110 Hz and 3 kHz.
+type Root = Int where -12 <= it <= 12
+type UsualRate = u32 where 8_000 <= it <= 96_000
+
+fn hear_at(rate: SampleRate, chords: [Chord]) -> List<Sound> {
+  played = band.play(chords, rate)
+  describe_beats(played.samples, 1, rate, Grid.new(played.samples.size, played.beats, [0]))
+}
+
+test "music sounds the same at any sample rate" (beats: [(Root, Bool); 3], rate: UsualRate) {
+  chords =
+    beats.map(((root, is_bright)) => Chord { root, bright: if is_bright { 1.0 } else { 0.0 } })
+  on_cd = hear_at(44_100, chords)
+  for beat, sound in hear_at(rate, chords) { expect sound.difference(on_cd[beat]) < 0.02 }
+}
+
 // A beat here has three or four windows, so some transforms are given only one signal.
 test "every channel is heard, and as well as any other" {
   channels = each(2..=6)
