@@ -15,6 +15,8 @@ pub type Transform {
   claim @cosines.size == 1 << @bits and @sines.size == 1 << @bits
 
 pub fn Transform.new(bits: Bits) -> Transform {
+  claim result.size() == 1 << bits
+
   var cosines = List.filled(1 << bits, F32(0)), sines = List.filled(1 << bits, F32(0))
   for level in 0..bits {
     half = 1 << level
@@ -34,6 +36,8 @@ pub fn Transform.size(self) -> Size { 1 << @bits }
 // the positive one. So if one real signal is passed as `real` and another as `imaginary`, the slots
 // of a frequency add up to the power that the two have there together.
 pub fn Transform.cycles(self, slot: Size) -> Int {
+  claim 0 <= result <= @size() / 2
+
   var bin = 0
   for bit in 0..@bits { bin = bin * 2 + ((slot >> bit) & 1) }
   min(bin, @size() - bin)

@@ -20,6 +20,11 @@ const notes = 4 * pitch_classes
 // Tone color is heard up to here, in Hz. Old records have only hiss above it.
 const highest_tone = 10_000.0
 
+// Each window lasts 186 ms at any rate, which is just this many frames of a CD. That tells notes
+// apart, roughly so in the bass, and fits in a fast beat.
+const cd_window = 8_192
+const cd_rate = 44_100
+
 // Anything with less than this share of an average beat's power, which is 50 dB down, is silence.
 const silence = 1e-5
 
@@ -121,58 +126,87 @@ fn tone_of(nearby: [Power], floor: F64) -> [F32; bands] {
 // A beat's mean power, in each semitone and in each band.
 data Power { notes: [F64; notes] = [0.0; notes], bands: [F64; bands] = [0.0; bands] }
 
-// The note and the band that one of the transform's slots belongs to.
-data Slot { note: Note?, band: Band? }
-
-type Note = u8 where it < notes
-type Band = u8 where it < bands
-
 type Meter {
   transform: Transform,
   // A Hann window, which also brings the samples within 1, so that their squares can't overflow.
+  // Silence fills the rest of the transform.
   window: List<F32>,
-  slots: List<Slot>,
+  // The frequency of each of the transform's slots, in steps of `step_hertz`.
+  cycles: List<Int>,
+  step_hertz: F64,
   real: List<F32>,
   imaginary: List<F32>,
   power: List<F32>,
 }
-  claim @window.size == @transform.size() and @slots.size == @window.size
-  claim @real.size == @window.size
-    and @imaginary.size == @window.size
-    and @power.size == @window.size
+  claim 2 <= @window.size <= @transform.size() and @cycles.size == @transform.size()
+  claim every cycles in @cycles { 0 <= cycles <= @cycles.size / 2 }
+  claim @real.size == @cycles.size
+    and @imaginary.size == @cycles.size
+    and @power.size == @cycles.size
 
 fn Meter.new(rate: SampleRate, frames: Size, peak: F32) -> Meter {
-  // A window of at least an eighth of a second tells notes apart, roughly so in the bass, and fits
-  // in a fast beat. One that's longer than the whole recording would only waste memory.
+  // A window that's longer than the whole recording would only waste memory.
+  length = max(min(Int(rate) * cd_window / cd_rate, frames), 2)
   var bits: fourier.Bits = 2
-  while (1 << bits) < min(Int(rate) / 8, frames) { bits += 1 }
+  while (1 << bits) < length { bits += 1 }
 
   transform = Transform.new(bits)
   size = transform.size()
   gain = 1.0 / F64(max(peak, F32.smallest_normal()))
-  window = List.filled_by(size, at => F32(gain * (pi * (F64(at) + 0.5) / F64(size)).sin().powi(2)))
-  slots = List.filled_by(size, slot => {
-    slot_at(F64(transform.cycles(slot)) * F64(rate) / F64(size), rate)
-  })
+  window =
+    List.filled_by(length, at => F32(gain * (pi * (F64(at) + 0.5) / F64(length)).sin().powi(2)))
+  cycles = List.filled_by(size, slot => transform.cycles(slot))
+  step_hertz = F64(rate) / F64(size)
 
   zeros = List.filled(size, F32(0))
-  Meter { transform, window, slots, real: zeros, imaginary: zeros, power: zeros }
+  Meter { transform, window, cycles, step_hertz, real: zeros, imaginary: zeros, power: zeros }
 }
 
-fn slot_at(hertz: F64, rate: SampleRate) -> Slot {
-  // A constant offset can't be heard.
-  if hertz == 0.0 { return Slot { note: none, band: none } }
-
-  note = (F64(pitch_classes) * (hertz / lowest_note).log2()).round()
-  band = (F64(bands) * mel(hertz) / mel(min(highest_tone, F64(rate) / 2.0))).floor()
-  Slot {
-    note: note.to_int(0, notes - 1).map(n => Note(n)),
-    band: band.to_int(0, bands - 1).map(n => Band(n)),
+// Sorts a spectrum, which has the power at each multiple of `step_hertz`, into notes and bands.
+fn power_of(spectrum: [F64], step_hertz: F64) -> Power {
+  var power = Power {}
+  for note in 0..notes {
+    power.notes[note] =
+      sum_between(spectrum, note_start(note) / step_hertz, note_start(note + 1) / step_hertz)
   }
+
+  for band in 0..bands {
+    power.bands[band] =
+      sum_between(spectrum, band_start(band) / step_hertz, band_start(band + 1) / step_hertz)
+  }
+
+  power
 }
 
-// A scale on which equal steps sound equally wide.
-fn mel(hertz: F64) -> F64 { (1.0 + hertz / 700.0).ln() }
+// Each amount is spread over half a step on each side of its position. A low note is hardly wider
+// than a step, so giving it whole steps would make its strength depend on the sample rate.
+fn sum_between(spectrum: [F64], low: F64, high: F64) -> F64 {
+  first = low.round().to_int_clamped(0, spectrum.size)
+  end = (high.round() + 1.0).to_int_clamped(0, spectrum.size)
+  var sum = 0.0
+  for at in first..end {
+    sum += spectrum[at] * max(min(high, F64(at) + 0.5) - max(low, F64(at) - 0.5), 0.0)
+  }
+
+  sum
+}
+
+// Where a note begins, in Hz: a quarter tone below its pitch.
+fn note_start(note: Int) -> F64 {
+  on_cd_edge(lowest_note * ((F64(note) - 0.5) / F64(pitch_classes)).exp2())
+}
+
+// Where a band begins, in Hz. They're equal steps on the mel scale, so they sound equally wide.
+fn band_start(band: Int) -> F64 {
+  on_cd_edge(700.0 * ((1.0 + highest_tone / 700.0).pow(F64(band) / F64(bands)) - 1.0))
+}
+
+// The nearest frequency that's halfway between two steps of a CD's spectrum. The default limit was
+// set with notes and bands that end there. With exact edges, a quarter fewer jumps are within it.
+fn on_cd_edge(hertz: F64) -> F64 {
+  step = F64(cd_rate) / F64(cd_window)
+  ((hertz / step).ceil() - 0.5) * step
+}
 
 // Measures the frames from `start` up to `end`, through windows that overlap by at least half.
 // Each channel is measured by itself, since in a mix of them some sounds could cancel out.
@@ -211,14 +245,13 @@ fn Meter.measure(edit self, samples: [F32], channels: Channels, start: Size, end
     @transform.add_power(edit @real, edit @imaginary, edit @power)
   }
 
-  var total = Power {}
+  var spectrum = List.filled(@cycles.size / 2 + 1, 0.0)
   share = 1.0 / F64(signals)
-  for at, slot in @slots {
-    if slot.note is some(note) { total.notes[note] += F64(@power[at]) * share }
-    if slot.band is some(band) { total.bands[band] += F64(@power[at]) * share }
-  }
+  for at, cycles in @cycles { spectrum[cycles] += F64(@power[at]) * share }
 
-  total
+  // A constant offset can't be heard.
+  spectrum[0] = 0.0
+  power_of(spectrum, @step_hertz)
 }
 
 // Copies one channel through the window, from frame `first` on. Outside the recording it's silent.
@@ -231,7 +264,7 @@ fn cut_out(
   edit out: [F32],
 ) {
   out.fill(0.0)
-  for at in max(-first, 0)..min(out.size, samples.size / channels - first) {
+  for at in max(-first, 0)..min(window.size, samples.size / channels - first) {
     out[at] = samples[(first + at) * channels + channel] * window[at]
   }
 }

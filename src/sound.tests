@@ -133,11 +133,13 @@ test "chords are told apart in a quiet passage, but not far below the rest of th
 }
 
 test "harmony is heard from 110 Hz for four octaves, and tone color up to 10 kHz" {
-  expect [100.0, 110.0, 1_661.0, 1_760.0].map(hertz => slot_at(hertz, 44_100).note is not none)
-    == [false, true, true, false]
-  expect [0.0, 20.0, 9_900.0, 10_100.0].map(hertz => slot_at(hertz, 44_100).band is not none)
-    == [false, true, true, false]
-  expect slot_at(1_990.0, 4_000).band == u8(bands - 1)
+  expect [100, 110, 1_661, 1_760].map(hertz => math.sum(power_at(hertz).notes))
+    == [0.0, 1.0, 1.0, 0.0]
+  expect [21, 9_900, 10_100].map(hertz => math.sum(power_at(hertz).bands)) == [1.0, 1.0, 0.0]
+}
+
+fn power_at(hertz: Int) -> Power {
+  power_of(List.filled_by(22_050, at => if at == hertz { 1.0 } else { 0.0 }), 1.0)
 }
 
 test "a band hides faint sound in the bands on both sides of it" {
