@@ -1,8 +1,15 @@
-//! Changes a recording in ways that leave its music alone, and expects the same routes.
+//! Changes a recording in ways that leave its music alone, and expects the same jumps.
 
 use practice::{band, Recording};
 use std::f64::consts::PI;
 use stet_encore::Wish;
+
+/// The beats that each jump joins, at the default limit.
+fn jumps_offered(recording: &Recording) -> Vec<(usize, usize)> {
+    let limit = Wish::with_defaults(0, 0).max_difference;
+    let jumps = recording.analyze().unwrap().jumps(limit).unwrap();
+    jumps.iter().map(|jump| (jump.from, jump.to)).collect()
+}
 
 /// How many jumps it takes to last two, five and eight minutes, or none where that's refused.
 fn jumps_taken(recording: &Recording) -> [Option<usize>; 3] {
@@ -50,4 +57,11 @@ fn a_tune_is_stretched_as_well_at_other_sample_rates() {
     for rate in [32_000, 48_000] {
         assert_eq!(jumps_taken(&resample(&cd, rate)), [Some(3), Some(1), Some(3)], "at {rate} Hz");
     }
+}
+
+#[test]
+fn a_quiet_transfer_with_a_constant_offset_has_the_same_jumps() {
+    let (clean, _) = band::play_close_harmony(4, 1);
+    let samples = clean.samples.iter().map(|sample| 0.1 * sample + 0.05).collect();
+    assert_eq!(jumps_offered(&Recording { samples, ..clean.clone() }), jumps_offered(&clean));
 }
