@@ -89,6 +89,26 @@ test "music sounds the same at any sample rate" (beats: [(Root, Bool); 3], rate:
   for beat, sound in hear_at(rate, chords) { expect sound.difference(on_cd[beat]) < 0.02 }
 }
 
+type Rumble = Int where 1 <= it <= 8
+
+// The offsets are up to ten times the music's level, and the rumble of a warped record equals it.
+test "what's too low to be heard makes no difference" (
+  roots: [Root; 4],
+  offsets: [i8; 2],
+  hertz: Rumble,
+) {
+  played = band.play(roots.map(root => Chord { root }))
+  stereo = List.filled_by(2 * played.samples.size, at => {
+    rumble = 0.1 * (2.0 * pi * F64(hertz * (at / 2)) / F64(band.rate)).sin()
+    played.samples[at / 2] + F32(rumble + F64(offsets[at % 2]) / 128.0)
+  })
+
+  expected = describe(played.samples, played.beats)
+  for beat, sound in describe(stereo, played.beats, 2) {
+    expect sound.difference(expected[beat]) < 0.02
+  }
+}
+
 // A beat here has three or four windows, so some transforms are given only one signal.
 test "every channel is heard, and as well as any other" {
   channels = each(2..=6)
