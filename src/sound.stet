@@ -17,7 +17,8 @@ const bands = 16
 const lowest_note = 110.0
 const notes = 4 * pitch_classes
 
-// Tone color is heard up to here, in Hz. Old records have only hiss above it.
+// Tone color is heard between these, in Hz. Old records have only rumble below, and hiss above.
+const lowest_tone = 20.0
 const highest_tone = 10_000.0
 
 // Each window lasts 186 ms at any rate, which is just this many frames of a CD. That tells notes
@@ -128,8 +129,9 @@ data Power { notes: [F64; notes] = [0.0; notes], bands: [F64; bands] = [0.0; ban
 
 type Meter {
   transform: Transform,
-  // A Hann window, which also brings the samples within 1, so that their squares can't overflow.
-  // Silence fills the rest of the transform.
+  // What brings the samples within 1, so that their sums and squares can't overflow.
+  gain: F32,
+  // A Hann window. Silence fills the rest of the transform.
   window: List<F32>,
   // The frequency of each of the transform's slots, in steps of `step_hertz`.
   cycles: List<Int>,
@@ -152,14 +154,13 @@ fn Meter.new(rate: SampleRate, frames: Size, peak: F32) -> Meter {
 
   transform = Transform.new(bits)
   size = transform.size()
-  gain = 1.0 / F64(max(peak, F32.smallest_normal()))
-  window =
-    List.filled_by(length, at => F32(gain * (pi * (F64(at) + 0.5) / F64(length)).sin().powi(2)))
+  gain = 1.0 / max(peak, F32.smallest_normal())
+  window = List.filled_by(length, at => F32((pi * (F64(at) + 0.5) / F64(length)).sin().powi(2)))
   cycles = List.filled_by(size, slot => transform.cycles(slot))
   step_hertz = F64(rate) / F64(size)
 
   zeros = List.filled(size, F32(0))
-  Meter { transform, window, cycles, step_hertz, real: zeros, imaginary: zeros, power: zeros }
+  Meter { transform, gain, window, cycles, step_hertz, real: zeros, imaginary: zeros, power: zeros }
 }
 
 // Sorts a spectrum, which has the power at each multiple of `step_hertz`, into notes and bands.
@@ -198,7 +199,8 @@ fn note_start(note: Int) -> F64 {
 
 // Where a band begins, in Hz. They're equal steps on the mel scale, so they sound equally wide.
 fn band_start(band: Int) -> F64 {
-  on_cd_edge(700.0 * ((1.0 + highest_tone / 700.0).pow(F64(band) / F64(bands)) - 1.0))
+  hertz = 700.0 * ((1.0 + highest_tone / 700.0).pow(F64(band) / F64(bands)) - 1.0)
+  on_cd_edge(max(hertz, lowest_tone))
 }
 
 // The nearest frequency that's halfway between two steps of a CD's spectrum. The default limit was
@@ -225,6 +227,7 @@ fn Meter.measure(edit self, samples: [F32], channels: Channels, start: Size, end
       channels,
       first + signal / channels * step,
       signal % channels,
+      @gain,
       @window,
       edit @real,
     )
@@ -235,6 +238,7 @@ fn Meter.measure(edit self, samples: [F32], channels: Channels, start: Size, end
         channels,
         first + next / channels * step,
         next % channels,
+        @gain,
         @window,
         edit @imaginary,
       )
@@ -248,9 +252,6 @@ fn Meter.measure(edit self, samples: [F32], channels: Channels, start: Size, end
   var spectrum = List.filled(@cycles.size / 2 + 1, 0.0)
   share = 1.0 / F64(signals)
   for at, cycles in @cycles { spectrum[cycles] += F64(@power[at]) * share }
-
-  // A constant offset can't be heard.
-  spectrum[0] = 0.0
   power_of(spectrum, @step_hertz)
 }
 
@@ -260,11 +261,18 @@ fn cut_out(
   channels: Channels,
   first: Int,
   channel: Size,
+  gain: F32,
   window: [F32],
   edit out: [F32],
 ) {
   out.fill(0.0)
-  for at in max(-first, 0)..min(window.size, samples.size / channels - first) {
-    out[at] = samples[(first + at) * channels + channel] * window[at]
-  }
+  start = max(-first, 0)
+  end = min(window.size, samples.size / channels - first)
+  if end <= start { return }
+
+  for at in start..end { out[at] = samples[(first + at) * channels + channel] * gain }
+
+  // A constant offset can't be heard, but the window would spread it into the bass.
+  offset = math.sum(out[start..end]) / F32(end - start)
+  for at in start..end { out[at] = (out[at] - offset) * window[at] }
 }

@@ -105,7 +105,7 @@ test "what's too low to be heard makes no difference" (
 
   expected = describe(played.samples, played.beats)
   for beat, sound in describe(stereo, played.beats, 2) {
-    expect sound.difference(expected[beat]) < 0.02
+    expect sound.difference(expected[beat]) < 0.01
   }
 }
 
@@ -152,10 +152,11 @@ test "chords are told apart in a quiet passage, but not far below the rest of th
   expect if is_heard { difference > 0.6 } else { difference < 0.01 }
 }
 
-test "harmony is heard from 110 Hz for four octaves, and tone color up to 10 kHz" {
+test "harmony is heard from 110 Hz for four octaves, and tone color from 20 Hz to 10 kHz" {
   expect [100, 110, 1_661, 1_760].map(hertz => math.sum(power_at(hertz).notes))
     == [0.0, 1.0, 1.0, 0.0]
-  expect [21, 9_900, 10_100].map(hertz => math.sum(power_at(hertz).bands)) == [1.0, 1.0, 0.0]
+  expect [0, 18, 20, 9_900, 10_100].map(hertz => math.sum(power_at(hertz).bands))
+    == [0.0, 0.0, 1.0, 1.0, 0.0]
 }
 
 fn power_at(hertz: Int) -> Power {
