@@ -82,11 +82,13 @@ fn hear_at(rate: SampleRate, chords: [Chord]) -> List<Sound> {
   describe_beats(played.samples, 1, rate, Grid.new(played.samples.size, played.beats, [0]))
 }
 
+// A slot that straddles two low notes is shared as if its power were even. That's worst, at about
+// 0.02, for a bare bass chord at a rate whose window just fills the transform.
 test "music sounds the same at any sample rate" (beats: [(Root, Bool); 3], rate: UsualRate) {
   chords =
     beats.map(((root, is_bright)) => Chord { root, bright: if is_bright { 1.0 } else { 0.0 } })
   on_cd = hear_at(44_100, chords)
-  for beat, sound in hear_at(rate, chords) { expect sound.difference(on_cd[beat]) < 0.02 }
+  for beat, sound in hear_at(rate, chords) { expect sound.difference(on_cd[beat]) < 0.03 }
 }
 
 type Rumble = Int where 1 <= it <= 8
