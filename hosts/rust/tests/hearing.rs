@@ -65,3 +65,15 @@ fn a_quiet_transfer_with_a_constant_offset_has_the_same_jumps() {
     let samples = clean.samples.iter().map(|sample| 0.1 * sample + 0.05).collect();
     assert_eq!(jumps_offered(&Recording { samples, ..clean.clone() }), jumps_offered(&clean));
 }
+
+#[test]
+fn one_wild_sample_in_the_intro_leaves_the_jumps_alone() {
+    let (clean, _) = band::play(4, 1, 0.0);
+    let mut damaged = clean.clone();
+
+    // This is what a reader makes of a file's tag if it takes it for a sample.
+    damaged.samples[2 * clean.beats[1]] = f32::from_le_bytes(*b"LIST");
+    let (jumps, expected) = (jumps_offered(&damaged), jumps_offered(&clean));
+    assert_eq!(jumps.len(), expected.len());
+    assert_eq!(jumps, expected);
+}
