@@ -111,6 +111,26 @@ test "what's too low to be heard makes no difference" (
   }
 }
 
+type Exponent = Int where 0 <= it <= 38
+
+// The damage is in the lead-in or the first two beats, and the beats from the fifth on are
+// compared.
+test "damage in one place doesn't change how alike the other beats are" (
+  roots: [Root; 12],
+  damage: List<(u16, Exponent)>,
+) {
+  played = band.play(roots.map(root => Chord { root }))
+  var damaged = copy played.samples
+  for (at, exponent) in damage { damaged[at % 3_000] = F32(F64(10).powi(exponent)) }
+
+  expected = describe(played.samples, played.beats[1..])
+  sounds = describe(damaged, played.beats[1..])
+  for beat in 5..sounds.size {
+    change = sounds[beat].difference(sounds[4]) - expected[beat].difference(expected[4])
+    expect change.abs() < 0.01
+  }
+}
+
 // A beat here has three or four windows, so some transforms are given only one signal.
 test "every channel is heard, and as well as any other" {
   channels = each(2..=6)
