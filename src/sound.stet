@@ -26,7 +26,7 @@ const highest_tone = 10_000.0
 const cd_window = 8_192
 const cd_rate = 44_100
 
-// Anything with less than this share of an average beat's power, which is 50 dB down, is silence.
+// Anything with less than this share of a typical beat's power, which is 50 dB down, is silence.
 const silence = 1e-5
 
 // A band hides anything in the next one that has less than this share of its power. Without that, a
@@ -67,18 +67,27 @@ pub fn describe_beats(
   require samples.size == grid.frames * channels
   claim result.size == grid.beats.size - 1
 
-  var meter = Meter.new(rate, grid.frames, peak(samples)), powers = List<Power>()
+  var meter = Meter.new(rate, grid.frames), powers = List<Power>()
   for beat in 1..grid.beats.size {
     powers.push(meter.measure(samples, channels, grid.beats[beat - 1], grid.beats[beat]))
   }
 
   // Levels are relative to the whole tune, so how loud it was mastered makes no difference.
-  average = math.sum_of(powers, power => math.sum(power.bands)) / F64(max(powers.size, 1))
-  floor = average * silence + F64.smallest_normal()
+  floor = typical_power(powers) * silence + F64.smallest_normal()
   List.filled_by(powers.size, beat => {
     nearby = powers[max(beat - 1, 0)..min(beat + 2, powers.size)]
     Sound { harmony: harmony_of(powers[beat], floor), tone: tone_of(nearby, floor) }
   })
+}
+
+// The median of the beats that have any sound. Unlike a mean, it can't be raised by one wild sample
+// until all the music counts as silence.
+fn typical_power(powers: [Power]) -> F64 {
+  totals = powers
+    .map(power => math.sum(power.bands))
+    .filter(total => total > 0.0)
+    .sorted_by(total => total)
+  if totals.is_empty() { 0.0 } else { totals[totals.size / 2] }
 }
 
 // The bits of floats without their signs are in the order of their sizes, and compare faster.
@@ -129,8 +138,6 @@ data Power { notes: [F64; notes] = [0.0; notes], bands: [F64; bands] = [0.0; ban
 
 type Meter {
   transform: Transform,
-  // What brings the samples within 1, so that their sums and squares can't overflow.
-  gain: F32,
   // A Hann window. Silence fills the rest of the transform.
   window: List<F32>,
   // The frequency of each of the transform's slots, in steps of `step_hertz`.
@@ -146,7 +153,7 @@ type Meter {
     and @imaginary.size == @cycles.size
     and @power.size == @cycles.size
 
-fn Meter.new(rate: SampleRate, frames: Size, peak: F32) -> Meter {
+fn Meter.new(rate: SampleRate, frames: Size) -> Meter {
   // A window that's longer than the whole recording would only waste memory.
   length = max(min(Int(rate) * cd_window / cd_rate, frames), 2)
   var bits: fourier.Bits = 2
@@ -154,13 +161,12 @@ fn Meter.new(rate: SampleRate, frames: Size, peak: F32) -> Meter {
 
   transform = Transform.new(bits)
   size = transform.size()
-  gain = 1.0 / max(peak, F32.smallest_normal())
   window = List.filled_by(length, at => F32((pi * (F64(at) + 0.5) / F64(length)).sin().powi(2)))
   cycles = List.filled_by(size, slot => transform.cycles(slot))
   step_hertz = F64(rate) / F64(size)
 
   zeros = List.filled(size, F32(0))
-  Meter { transform, gain, window, cycles, step_hertz, real: zeros, imaginary: zeros, power: zeros }
+  Meter { transform, window, cycles, step_hertz, real: zeros, imaginary: zeros, power: zeros }
 }
 
 // Sorts a spectrum, which has the power at each multiple of `step_hertz`, into notes and bands.
@@ -213,6 +219,8 @@ fn on_cd_edge(hertz: F64) -> F64 {
 // Measures the frames from `start` up to `end`, through windows that overlap by at least half.
 // Each channel is measured by itself, since in a mix of them some sounds could cancel out.
 fn Meter.measure(edit self, samples: [F32], channels: Channels, start: Size, end: Size) -> Power {
+  require start < end, end * channels <= samples.size
+
   size = @window.size
   windows = (end - start).ceil_div(size / 2)
   step = (end - start) / windows
@@ -220,6 +228,12 @@ fn Meter.measure(edit self, samples: [F32], channels: Channels, start: Size, end
   // A signal is one channel in one window, and each transform takes two.
   signals = windows * channels
   first = start + step / 2 - size / 2
+
+  // The samples are brought within 1, so that their squares neither overflow nor vanish.
+  nearby = samples[max(start - size, 0) * channels..min((end + size) * channels, samples.size)]
+  level = max(peak(nearby), F32.smallest_normal())
+  gain = 1.0 / level
+
   @power.fill(0.0)
   for signal in 0..signals by 2 {
     cut_out(
@@ -227,7 +241,7 @@ fn Meter.measure(edit self, samples: [F32], channels: Channels, start: Size, end
       channels,
       first + signal / channels * step,
       signal % channels,
-      @gain,
+      gain,
       @window,
       edit @real,
     )
@@ -238,7 +252,7 @@ fn Meter.measure(edit self, samples: [F32], channels: Channels, start: Size, end
         channels,
         first + next / channels * step,
         next % channels,
-        @gain,
+        gain,
         @window,
         edit @imaginary,
       )
@@ -250,7 +264,7 @@ fn Meter.measure(edit self, samples: [F32], channels: Channels, start: Size, end
   }
 
   var spectrum = List.filled(@cycles.size / 2 + 1, 0.0)
-  share = 1.0 / F64(signals)
+  share = F64(level) * F64(level) / F64(signals)
   for at, cycles in @cycles { spectrum[cycles] += F64(@power[at]) * share }
   power_of(spectrum, @step_hertz)
 }

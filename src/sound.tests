@@ -198,6 +198,14 @@ test "silence sounds like silence" {
   expect sounds[0].difference(sounds[1]) == 0.0
 }
 
+test "a long silence after the music doesn't change how it sounds" {
+  chords: List<Chord> = [a_major, Chord { root: 5 }, a_major, a_major]
+  rest = Chord { root: 0, level: 0.0 }
+  (short, long) = (band.play(chords), band.play(chords + List.filled(20, rest)))
+  expect describe(long.samples, long.beats)[1].difference(describe(short.samples, short.beats)[1])
+    < 0.01
+}
+
 test "any finite samples at any rate can be compared" (
   first: [F32; 6],
   rest: List<F32>,
