@@ -1,7 +1,8 @@
 //! Checks that a tight tolerance doesn't bring many more splices than it has to.
 
-use practice::band;
-use stet_encore::Wish;
+use practice::{band, Recording};
+use std::collections::BTreeMap;
+use stet_encore::{Jump, Wish};
 
 const SECOND: usize = 44_100;
 
@@ -11,4 +12,67 @@ fn a_length_that_ten_jumps_reach_is_not_reached_by_thirty() {
     let route = tune.plan(&Wish::with_defaults(441 * SECOND, SECOND)).unwrap();
     let jumps = route.list_jumps().unwrap().len();
     assert!(jumps <= 13, "{jumps} jumps");
+}
+
+/// A splice counts for something even if it's perfect.
+fn roughness(jump: &Jump) -> f32 {
+    0.1 + jump.difference
+}
+
+/// The length and roughness of routes of up to `longest` frames. Only those that take the same jump
+/// within 25 ms are merged, which is ten times finer than the planner.
+fn slow_routes(recording: &Recording, jumps: &[Jump], longest: usize) -> Vec<(usize, f32)> {
+    let (beats, frames) = (&recording.beats, recording.samples.len() / 2);
+    let key = |time: usize, at: usize| (time / (SECOND / 40), at);
+    let mut due = BTreeMap::new();
+    for (at, jump) in jumps.iter().enumerate() {
+        due.insert(key(beats[jump.from], at), (beats[jump.from], roughness(jump)));
+    }
+
+    let mut routes = vec![(frames, 0.0)];
+    while let Some(((_, at), (time, so_far))) = due.pop_first() {
+        let landing = jumps[at].to;
+        routes.push((time + frames - beats[landing], so_far));
+        for (at, next) in jumps.iter().enumerate().filter(|(_, next)| next.from >= landing + 8) {
+            let way = (time + beats[next.from] - beats[landing], so_far + roughness(next));
+            if way.0 < longest {
+                let kept = due.entry(key(way.0, at)).or_insert(way);
+                if way.1 < kept.1 {
+                    *kept = way;
+                }
+            }
+        }
+    }
+    routes
+}
+
+/// Tries every length from 200 to 500 seconds, give or take one or two.
+fn check(recording: &Recording) {
+    let tune = recording.analyze().unwrap();
+    let jumps = tune.jumps(Wish::with_defaults(0, 0).max_difference).unwrap();
+    let routes = slow_routes(recording, &jumps, 502 * SECOND);
+
+    for (seconds, slack) in (200..500).map(|seconds| (seconds, 1 + seconds % 2)) {
+        let wish = Wish::with_defaults(seconds * SECOND, slack * SECOND);
+        let near = routes.iter().filter(|route| route.0.abs_diff(wish.frames) <= wish.tolerance);
+        let Some(least) = near.map(|route| route.1).min_by(f32::total_cmp) else { continue };
+
+        let taken = tune.plan(&wish).unwrap().list_jumps().unwrap();
+        let planned: f32 = taken.iter().map(roughness).sum();
+        assert!(planned < 2.0 * least, "{seconds} s: {planned} against {least}");
+    }
+}
+
+#[test]
+fn no_route_of_the_demo_is_twice_as_rough_as_a_slow_search_finds() {
+    for seed in [1, 2] {
+        check(&band::play(4, seed, 0.0).0);
+    }
+}
+
+#[test]
+fn no_route_in_close_harmony_is_twice_as_rough_as_a_slow_search_finds() {
+    for seed in [3, 4] {
+        check(&band::play_close_harmony(4, seed).0);
+    }
 }
