@@ -33,8 +33,8 @@
 - Within the tolerance, few and smooth jumps count for more than the exact length. A tune that's near
   enough already is usually left alone.
 - Of routes that reach a beat in the same quarter of a second, the planner follows only the smoothest,
-  so a smoother route may exist. If that leaves none within the tolerance, it searches again
-  for length alone, and the route that it then finds may have several times as many jumps.
+  so a smoother route may exist. If that leaves none within the tolerance, it searches again,
+  and follows the earliest and the latest as well.
 - A crossfade is linear and ends as the beat falls. It's no longer than the beat before either end.
 - The wanted length has no upper limit. A player that takes it from outside should set one.
 - `render` tells another recording from the right one only by its size.

@@ -8,7 +8,8 @@
 // lengths that are left are seconds from one that was lost. So before a wish is given up, a second
 // search follows the earliest and the latest way in each tick. Any way that it drops lies between
 // two that it keeps, less than a tick apart, and that stays so however often they're merged again.
-// So it ends within half a tick of the wish, or else as near as any route does.
+// So it ends within half a tick of the wish, or else as near as any route does. It follows the
+// smoothest way too, or it would take any number of jumps to gain a few frames.
 
 part planner_facts
 
@@ -66,10 +67,10 @@ pub fn choose_jumps(
   smooth = search(grid, jumps, goal, tick, [Lane.smoothest])
   if smooth.rank.excess == 0 { return smooth.taken }
 
-  wide = search(grid, jumps, goal, tick, [Lane.earliest, :latest])
+  wide = search(grid, jumps, goal, tick, [Lane.smoothest, :earliest, :latest])
   if wide.rank.excess == 0 { return wide.taken }
 
-  // The second search's routes can be much rougher, which a gain too small to notice isn't worth.
+  // The second search's routes can be rougher, which a gain too small to notice isn't worth.
   is_close = 2 * (smooth.rank.excess + tolerance) < tick
   if not is_close and wide.rank.beats(smooth.rank) { wide.taken } else { smooth.taken }
 }
