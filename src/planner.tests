@@ -41,27 +41,29 @@ test "beats that are far shorter than a tick can still be repeated" {
   expect choose_jumps(steady(), [jump(36, 4)], 2_000, 2_880, 0) == [0, 0, 0]
 }
 
-// Tries every route of up to `longest` frames, and returns each one's length and cost.
-fn every_route(
-  grid: Grid,
-  jumps: [Jump],
-  earliest: Int,
-  frames: Int,
-  cost: F64,
-  longest: Int,
-) -> List<(Int, F64)> {
-  var routes = [(frames, cost)].map(route => route)
-  for next in jumps {
-    time = frames - (grid.frames - grid.beats[next.from])
-    if next.from < earliest or time > longest { continue }
+// Tries every route that takes no jump after `latest` frames, and returns each one's length and
+// cost. Of those with the same last landing and the same length, it keeps the cheapest.
+fn every_route(grid: Grid, jumps: [Jump], latest: Int) -> List<(Int, F64)> {
+  var cheapest = Map<(Int, Int), F64>(), due = Deque<(Int, Int, F64)>()
+  due.push_back((0, grid.frames, 0.0))
+  while due.pop_front() is some((earliest, frames, cost)) {
+    if cheapest.get((earliest, frames)) is some(known) and known <= cost { continue }
+    cheapest[(earliest, frames)] = cost
 
-    length = frames + grid.beats[next.from] - grid.beats[next.to]
-    routes.append(
-      every_route(grid, jumps, next.to + 8, length, cost + 0.1 + F64(next.difference), longest)
-    )
+    for next in jumps {
+      time = frames - (grid.frames - grid.beats[next.from])
+      if next.from < earliest or time > latest { continue }
+
+      length = frames + grid.beats[next.from] - grid.beats[next.to]
+      due.push_back((next.to + 8, length, cost + 0.1 + F64(next.difference)))
+    }
   }
 
-  routes
+  cheapest.map((state, cost) => (state.1, cost))
+}
+
+test "the search that the planner is compared with copes with three jumps over the same beats" {
+  expect every_route(steady(), List.filled(3, jump(8, 0)), 30 * 160).size == 31
 }
 
 type Beat = Int where 0 <= it < 48
@@ -93,14 +95,7 @@ test "no route is better than the one chosen, even when the tempo changes" (
   }
 
   miss = (frames - wanted).abs()
-  for (other_frames, other_cost) in every_route(
-    grid,
-    jumps,
-    0,
-    end,
-    0.0,
-    wanted + max(miss, tolerance),
-  ) {
+  for (other_frames, other_cost) in every_route(grid, jumps, wanted + max(miss, tolerance)) {
     other_miss = (other_frames - wanted).abs()
     if miss > tolerance {
       expect other_miss >= miss
