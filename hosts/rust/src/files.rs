@@ -8,7 +8,7 @@ use std::{error::Error, fmt::Write};
 pub fn read(wav: &[u8], marks: &str) -> Result<Recording, Box<dyn Error>> {
     let format = chunk(wav, b"fmt ").filter(|format| format.len() >= 16);
     let (format, data) = format.zip(chunk(wav, b"data")).ok_or("that isn't a whole WAV file")?;
-    if format[..2] != [1, 0] || format[14..16] != [16, 0] {
+    if !is_pcm(format) || format[14..16] != [16, 0] {
         return Err("only 16-bit PCM can be read".into());
     }
 
@@ -29,6 +29,13 @@ pub fn read(wav: &[u8], marks: &str) -> Result<Recording, Box<dyn Error>> {
         recording.beats.push(frame.map_err(|_| format!("{line:?} isn't a mark"))?);
     }
     Ok(recording)
+}
+
+/// A format chunk names its encoding by a tag, or in its extensible form by a GUID at its end.
+fn is_pcm(format: &[u8]) -> bool {
+    const PCM: &[u8] = b"\x01\0\0\0\0\0\x10\0\x80\0\0\xaa\0\x38\x9b\x71";
+    format.starts_with(&[1, 0])
+        || format.starts_with(&[0xfe, 0xff]) && format.get(24..40) == Some(PCM)
 }
 
 fn chunk<'a>(wav: &'a [u8], name: &[u8; 4]) -> Option<&'a [u8]> {
