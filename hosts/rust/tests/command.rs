@@ -20,7 +20,7 @@ fn the_demo_is_stretched_from_file_to_file() {
     fs::create_dir_all(&folder).unwrap();
     run(&folder, "demo a.wav a.marks").unwrap();
     let read = |name| fs::read(folder.join(name)).unwrap();
-    let stretch = |times| run(&folder, &format!("stretch a.wav a.marks {times} b.wav"));
+    let stretch = |times: &str| run(&folder, &format!("stretch a.wav a.marks {times} b.wav"));
 
     assert_eq!(stretch("180 2").unwrap(), "3:00  end\n");
     assert!(read("b.wav") == read("a.wav"));
@@ -34,6 +34,12 @@ fn the_demo_is_stretched_from_file_to_file() {
     assert!(long.ends_with(&short[short.len() - five_seconds..]));
 
     assert!(stretch("1 1").unwrap_err().starts_with("the nearest length is "));
+    for wish in ["1 1", "185 1", "200 0", "333.3 0", "480 0"] {
+        let complaint = stretch(wish).unwrap_err();
+        let nearest = complaint.split(' ').find(|word| word.parse::<f64>().is_ok());
+        let nearest = nearest.unwrap_or_else(|| panic!("no length to ask for in {complaint:?}"));
+        stretch(&format!("{nearest} 0")).unwrap();
+    }
     assert_eq!(stretch("-1 1").unwrap_err(), "\"-1\" isn't a usable time in seconds\n");
     assert_eq!(stretch("90000 1").unwrap_err(), "that's too much for a WAV file\n");
 
