@@ -2,7 +2,7 @@
 
 use practice::{band, files};
 use std::io::{BufWriter, Write};
-use std::{error::Error, fs, process::ExitCode, time::Duration};
+use std::{error::Error, fs, process::ExitCode};
 use stet_encore::{stet, OutOfReach, Wish};
 
 const USAGE: &str = "usage: practice demo TUNE.wav TUNE.marks
@@ -46,7 +46,8 @@ fn stretch(
     files::wav_header(&recording, wish.frames)?;
     let route = match tune.plan(&wish) {
         Err(stet::Error::Failed(OutOfReach { nearest })) => {
-            return Err(format!("the nearest length is {}", clock(nearest, rate)).into());
+            let (time, seconds) = (clock(nearest, rate), nearest as f64 / f64::from(rate));
+            return Err(format!("the nearest length is {time}, or {seconds:.6} seconds").into());
         }
         other => other?,
     };
@@ -65,12 +66,12 @@ fn stretch(
     Ok(())
 }
 
+/// Rounds to the nearest frame, so that a length that was printed can be asked for.
 fn frames_in(seconds: &str, rate: u32) -> Result<usize, String> {
-    let time = seconds.parse().ok().and_then(|number| Duration::try_from_secs_f64(number).ok());
-    let frames = time.and_then(|time| time.checked_mul(rate)).map(|time| time.as_secs());
-    let frames = frames.and_then(|frames| u32::try_from(frames).ok());
+    let frames = seconds.parse::<f64>().ok().map(|time| time * f64::from(rate));
     frames
-        .map(|frames| frames as usize)
+        .filter(|frames| (0.0..=f64::from(u32::MAX)).contains(frames))
+        .map(|frames| frames.round() as usize)
         .ok_or(format!("{seconds:?} isn't a usable time in seconds"))
 }
 
