@@ -2,14 +2,20 @@
 
 ## Open questions
 - **How much is "the opening" and "the ending"?** Taken to be everything up to the end of the first
-  phrase, and everything from the start of the last one.
+  phrase, and everything from the start of the last one. Either may also be heard in part in the middle,
+  if it sounds like another phrase. Forbidding that would leave fewer jumps.
 - **How near is "near the requested length"?** Lengths come in steps of about a phrase, so the player
   gives a tolerance. If no route is found within it, the call fails and names the nearest length.
 - **May a jump join phrases of different lengths?** Only on their first beat. In the middle, it would
   change the length of a phrase that the dancers have already begun.
 - **What's a convincing jump on a real record?** The default limit was set on a synthesized band, and
-  lets through some jumps between close but different chords (README.md has the counts). A limit of 0.25
-  stops most of those, and most good jumps too. The default stays at 0.35 until a teacher has listened.
+  lets through some jumps between close but different chords (README.md has the counts), and more on
+  hissy or sequenced recordings. A limit of 0.25 stops most of those, and most good jumps too. A limit
+  on the landing beat by itself might do better. The default stays at 0.35 until a teacher has listened.
+- **Should every fit jump between two phrases be offered?** Only the best is, so a tune is now and then
+  refused a very short length that two lesser jumps would reach. Offering all would make planning slower.
+- **What's the longest length that may be wished for?** There's no limit, so an absurd one uses up the
+  player's memory, unless the player sets a limit (README.md shows how).
 
 ## Rules that must always hold
 1. Dancers never lose their count: a jump lands at the same position within a phrase that it left.
@@ -36,5 +42,5 @@
   so a smoother route may exist. If that leaves none within the tolerance, it searches again,
   and follows the earliest and the latest as well.
 - A crossfade is linear and ends as the beat falls. It's no longer than the beat before either end.
-- The wanted length has no upper limit. A player that takes it from outside should set one.
+- Nothing below 20 Hz or above 10 kHz is heard, and whatever is 50 dB below a typical beat is silence.
 - `render` tells another recording from the right one only by its size.

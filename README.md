@@ -1,9 +1,9 @@
 # encore
 
 Makes a tune last as long as a dance exercise. Your Rust player passes the samples, the beats and the
-phrase starts. encore compares harmony, tone color and tempo beat by beat, finds bars that sound alike,
-plans a route near the length you want, and renders it into your buffer with 20 ms crossfades. It can
-shorten a tune too. Marking the beats and playing the sound stay with you.
+phrase starts. encore compares harmony and tone color beat by beat, finds bars that sound alike at the
+same tempo, plans a route near the length you want, and renders it into your buffer with 20 ms
+crossfades. It can shorten a tune too. Marking the beats and playing the sound stay with you.
 
 ## Try it
 
@@ -47,17 +47,25 @@ while position < route.frames()? {
 
 - Lengths come in steps of a phrase or more. If none is within your tolerance, `plan` fails with
   `OutOfReach { nearest }`, and you can ask for that length, with the same `max_difference`. So that
-  the music never stops early, wish for the exercise's length plus the tolerance. A tolerance under an
-  eighth of a second may be refused though a route exists, or be met with very many jumps.
+  the music never stops early, wish for the exercise's length plus the tolerance.
+- Allow half a phrase of tolerance if you can. Eight minutes of the demo's band take two or three jumps
+  within six seconds, but up to 17 within one. A tolerance under an eighth of a second may be refused
+  though a route exists.
 - `Wish::max_difference` is how unlike the bars at a jump may be. It's 0.35 unless you set it. Lower it
   if you can hear the splices, and raise it if lengths are out of reach. `tune.jumps(limit)` lists the
   jumps that a limit leaves.
 - `render` can start at any frame, so you can seek, and it doesn't allocate, so an audio callback can
-  call it. `route.list_pieces()` says which part of the recording plays when, for showing the count.
+  call it. That takes a crate from `stet release`, since one from `stet build` allocates on a thread's
+  first call. `route.list_pieces()` says which part of the recording plays when, for showing the count.
 
 For three minutes of CD audio, analysis takes about 0.1 s on one core, planning eight minutes 10 ms, and
-rendering them 20 ms. Planning time and memory grow with the length: ten hours take about a second.
-A wish that's out of reach, or nearly so, is searched for twice, and takes about four times as long.
+rendering them 20 ms. A wish that's out of reach, or nearly so, is searched for twice, and takes about
+five times as long.
+
+Planning time and memory grow with the length and the number of jumps on offer. Ten hours take about a
+second and 80 MB, and an absurd length uses up the player's memory. So limit a length that comes from
+outside, or call `stet::Limits::new().memory(256 << 20).run(|| tune.plan(&wish))`, which returns an
+error instead.
 
 ## How alike the bars are
 
@@ -67,13 +75,18 @@ in eight takes by each of two synthesized bands:
 | Band | Jumps | With another chord within a bar of the splice | Going on with another chord than was due |
 |-|-:|-:|-:|
 | The demo's, on which the limit was set | 376 | 16 | 8 |
-| Two chords to a bar, close ones such as C6 and A minor, and reverberation | 458 | 42 | 8 |
+| Two chords to a bar, close ones such as C6 and A minor, and reverberation | 456 | 42 | 8 |
 
 Most are off by one beat at the edge of the two bars, and none landed on a wrong note. But a plan can
 take such a jump, as one of the 16 eight-minute routes did. On a third band like the second, which isn't
 in the tests, 14 of 540 jumps went on with other chords, at differences of 0.28 to 0.35.
 
-At a limit of 0.25, no jump of these bands went on with another chord, but only about a fifth of the
+Two things let more through. Hiss makes all bars more alike: with white noise 20 dB below the music,
+there were half as many jumps again, over twice as many with another chord, and a few that landed on
+one. And the difference is an average over eight beats, so where the other seven match exactly, as in
+sequenced music, a jump onto an unrelated chord can measure just 0.28.
+
+At a limit of 0.25, no jump in the table went on with another chord, but only about a fifth of the
 jumps were left. So listen to the splices before a class, and try 0.25 first on a tune with close
 chords. Nobody has yet listened to the result, or tried the default limit on real records.
 
@@ -112,9 +125,12 @@ panic on arguments that they accept. `render` doesn't allocate, and a call that 
 **Only tested,** all on synthesized music or made-up marks:
 - That a small difference means that bars sound alike, with the exceptions counted above, and that a tune
   has any jumps at all.
-- That `plan` finds a route where one exists, given a tolerance of an eighth of a second, and that
-  `nearest` can be had, and is the nearest or within an eighth of a second of the wish. These are
-  compared with every possible length, on small tunes with uneven beats.
-- That the route is the smoothest. It's compared with every route only where beats last whole quarters of
-  a second. With other beats a smoother route may exist, and nothing bounds how much smoother.
+- That what's heard hardly depends on the sample rate, a constant offset or rumble, and that a damaged
+  sample only affects the bars around it.
+- That `plan` finds a route where one exists through the jumps that `jumps` lists, given a tolerance of
+  an eighth of a second, and that `nearest` can be had, and is the nearest or within an eighth of a
+  second of the wish. These are compared with every possible length, on small tunes with uneven beats.
+- That the route is the smoothest, where beats last whole quarters of a second. With other beats a
+  smoother route may exist. On the two bands, with a tolerance of one or two seconds, no route is twice
+  as rough as one that a much finer search finds.
 - That `plan` ends and doesn't panic, that a crossfade stays between its two samples, and the Rust caller.
