@@ -137,3 +137,22 @@ export fn Route.list_pieces(self) -> List<Piece> {
 
   @pieces
 }
+
+// How many times a marked beat is played. What's only heard fading in doesn't count.
+pub spec fn Route.plays_of(self, beat: Int) -> Int {
+  frame = @grid.beats.get(beat) else return 0
+  @pieces.count(piece => piece.source <= frame < piece.source + piece.frames)
+}
+
+// How many times the most-played beat is played.
+export fn Route.most_plays(self) -> Size {
+  claim every beat in 0..@grid.beats.size { @plays_of(beat) <= result }
+  claim any beat in 0..@grid.beats.size { @plays_of(beat) == result }
+
+  var most: Size = 0
+  for frame in @grid.beats {
+    most = max(most, @pieces.count(piece => piece.source <= frame < piece.source + piece.frames))
+  }
+
+  most
+}

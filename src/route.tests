@@ -33,6 +33,18 @@ test "a fade is no longer than the beat before either end of its jump" {
   expect through([each((5, 3), (3, 5))]).pieces[0].fade == 3
 }
 
+test "a route says how often its most-played beat is played" {
+  expect through([]).most_plays() == 1
+  expect through([(4, 6)]).most_plays() == 1
+  expect through([(6, 2), (6, 2)]).most_plays() == 3
+  expect through([(4, 6), (7, 5), (7, 5)]).most_plays() == 3
+}
+
+// Beat 3 is played twice and then heard fading in, and beat 4 is due three times but played twice.
+test "a beat isn't played by fading in, or by being due when a jump leaves" {
+  expect through([(4, 2), (6, 4)]).most_plays() == 2
+}
+
 // Each sample is its own position, so the output shows where it came from.
 fn ramp(size: Size) -> List<F32> { List.filled_by(size, at => F32(at)) }
 
