@@ -8,6 +8,7 @@ import ./src/grid { Grid }
 import ./src/likeness
 import ./src/planner
 import ./src/route { Channels, Jump, Route }
+import ./src/settings { BadSetting, Splice }
 import ./src/sound { SampleRate, Sound }
 
 // Crossfades last a fiftieth of a second, or less if a beat is shorter than that.
@@ -21,7 +22,7 @@ BadSample is Shown {
 }
 
 // No route was found within the tolerance. Asking for `nearest` frames, with the same
-// `max_difference`, will succeed. No route is nearer, unless this is within an eighth of a second.
+// settings, will succeed. No route is nearer, unless this is within an eighth of a second.
 pub data OutOfReach { nearest: Size }
 
 OutOfReach is Shown {
@@ -41,6 +42,8 @@ pub data Wish {
   tolerance: Size,
   // The most that the bars at a jump may differ.
   max_difference: Difference = 0.35,
+  // Each rules out the jump that's found from its first beat's phrase to its second's.
+  bans: List<Splice> = [],
 }
 
 // What's known about a recording. It doesn't keep the samples.
@@ -80,7 +83,7 @@ export fn Tune.analyze(
   Tune { grid: marks, channels, rate, sounds: sound.describe_beats(samples, channels, rate, marks) }
 }
 
-// The jumps that a plan with this `max_difference` chooses among.
+// The jumps that are found within this `max_difference`.
 export fn Tune.jumps(self, max_difference: Difference) -> List<Jump> {
   claim never panics
 
@@ -107,8 +110,13 @@ export fn Tune.jumps(self, max_difference: Difference) -> List<Jump> {
   likeness.find_jumps(@grid, @sounds, max_difference)
 }
 
+// The jumps that a plan for this wish chooses among.
+export fn Tune.jumps_for(self, wish: Wish) -> List<Jump> fails BadSetting {
+  settings.offer(@jumps(wish.max_difference), @grid, wish.bans)
+}
+
 // Plans a route with few and smooth jumps, whose length is within the wish's tolerance.
-export fn Tune.plan(self, wish: Wish) -> Route fails OutOfReach {
+export fn Tune.plan(self, wish: Wish) -> Route fails OutOfReach | BadSetting {
   // The route's own claims are about this recording and its marks.
   claim if succeeds { result.grid == @grid and result.channels == @channels }
 
@@ -148,7 +156,7 @@ export fn Tune.plan(self, wish: Wish) -> Route fails OutOfReach {
     }
   }
 
-  jumps = @jumps(wish.max_difference)
+  jumps = @jumps_for(wish)
   chosen = planner.choose_jumps(@grid, jumps, @rate, wish.frames, wish.tolerance)
   planned = Route.new(@grid, @channels, chosen.map(at => jumps[at]), Int(@rate) / fades_per_second)
 

@@ -107,8 +107,29 @@ test "the nearest length can be had, on any tune and with any tolerance" (seed: 
   differences = tune.jumps(F32.infinity()).map(jump => jump.difference)
   max_difference = rng.choice(differences) else panic("no jumps")
   wish = Wish { frames: rng.below(4 * end), tolerance: 0, max_difference }
-  nearest = tune.plan(wish).frames() catch e { e.nearest }
+  nearest = tune.plan(wish).frames() catch OutOfReach(e) { e.nearest }
 
   expect tune.plan(Wish { ..wish, frames: nearest }).frames() == nearest
   expect tune.plan(Wish { ..wish, frames: nearest, tolerance: slack }) succeeds
+}
+
+const second = 100
+
+// 48 seconds of silence, with a beat every half second, in six phrases of 16 beats.
+fn plain() -> Tune {
+  beats: List<Size> = List.filled_by(96, beat => beat * second / 2)
+  Tune.analyze(List.filled(48 * second, F32(0)), 1, second, beats, [0, 16, 32, 48, 64, 80])
+}
+
+fn seconds(length: Size, tolerance: Size) -> Wish {
+  Wish { frames: length * second, tolerance: tolerance * second }
+}
+
+test "a banned splice is planned around, and the other direction stays" {
+  wish = Wish { ..seconds(88, 1), bans: [Splice { from: 85, to: 5 }] }
+  expect plain().jumps_for(wish).size == plain().jumps(0.35).size - 1
+
+  taken = plain().plan(wish).jumps
+  expect taken.size == 2 and not taken.any(jump => jump.from >= 80 and jump.to < 16)
+  expect plain().plan(Wish { ..wish, bans: [Splice { from: 5, to: 85 }] }).jumps.size == 1
 }

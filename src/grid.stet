@@ -21,6 +21,18 @@ pub BadMarks is Shown {
   }
 }
 
+// Why two beats don't make a splice.
+pub type Flaw = in_no_phrase(Size) | onto_itself
+
+pub Flaw is Shown {
+  fn text(self) -> Text {
+    match self {
+      :in_no_phrase(beat) => "names beat {beat}, which is in no phrase"
+      :onto_itself => "lands on the beat that it leaves"
+    }
+  }
+}
+
 pub type Grid {
   // The length of the recording.
   pub readonly frames: Size,
@@ -89,10 +101,15 @@ pub spec fn Grid.is_in_phrase(self, beat: Int, phrase: Int) -> Bool {
     and @phrase_starts[phrase] <= beat < (@phrase_starts.get(phrase + 1) else @beats.size)
 }
 
+// Returns none for a beat that's in no phrase, such as a pickup before the first.
+pub fn Grid.phrase_of(self, beat: Size) -> Size? {
+  begun = @phrase_starts.partition_point(start => start <= beat)
+  if begun == 0 or beat >= @beats.size { none } else { begun - 1 }
+}
+
 // Where a beat stands in its phrase, counting from 0, and how many beats that phrase has.
 data Place { position: Size, length: Size }
 
-// Returns none for a beat that's in no phrase, such as a pickup before the first.
 fn Grid.place(self, beat: Size) -> Place? {
   claim (result is not none) == (@phrase_starts[0] <= beat < @beats.size)
   claim if result is some(place) { @is_placed(beat, place.position, place.length) }
@@ -102,11 +119,9 @@ fn Grid.place(self, beat: Size) -> Place? {
     }
   }
 
-  begun = @phrase_starts.partition_point(start => start <= beat)
-  if begun == 0 or beat >= @beats.size { return none }
-
-  start = @phrase_starts[begun - 1]
-  Place { position: beat - start, length: @phrase_end(begun - 1) - start }
+  phrase = try @phrase_of(beat)
+  start = @phrase_starts[phrase]
+  Place { position: beat - start, length: @phrase_end(phrase) - start }
 }
 
 // Says whether the music may go on with beat `to` when beat `from` is due.

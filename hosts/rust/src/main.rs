@@ -3,7 +3,7 @@
 use practice::{band, files};
 use std::io::{BufWriter, Write};
 use std::{error::Error, fs, process::ExitCode};
-use stet_encore::{stet, OutOfReach, Wish};
+use stet_encore::{stet, OutOfReach, TunePlanFailure, Wish};
 
 const USAGE: &str = "usage: practice demo TUNE.wav TUNE.marks
        practice stretch TUNE.wav TUNE.marks SECONDS TOLERANCE_SECONDS OUT.wav";
@@ -45,7 +45,7 @@ fn stretch(
     // Planning takes longer for a longer wish, so first see that a WAV file could hold it.
     files::wav_header(&recording, wish.frames)?;
     let route = match tune.plan(&wish) {
-        Err(stet::Error::Failed(OutOfReach { nearest })) => {
+        Err(stet::Error::Failed(TunePlanFailure::OutOfReach(OutOfReach { nearest }))) => {
             let (time, seconds) = (clock(nearest, rate), nearest as f64 / f64::from(rate));
             return Err(format!("the nearest length is {time}, or {seconds:.6} seconds").into());
         }

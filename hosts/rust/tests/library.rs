@@ -2,7 +2,9 @@
 
 use practice::{band, Recording};
 use std::sync::LazyLock;
-use stet_encore::{stet, BadBuffer, BadMarks, OutOfReach, Route, Tune, TuneAnalyzeFailure, Wish};
+use stet_encore::{
+    stet, BadBuffer, BadMarks, OutOfReach, Route, Tune, TuneAnalyzeFailure, TunePlanFailure, Wish,
+};
 
 const SECOND: usize = 44_100;
 
@@ -68,7 +70,7 @@ fn any_length_from_two_minutes_to_an_hour_is_met_within_half_a_phrase() {
 #[test]
 fn a_wish_that_is_too_exact_names_a_length_that_can_be_had() {
     for seconds in (0..900).step_by(40) {
-        let Err(stet::Error::Failed(OutOfReach { nearest })) =
+        let Err(stet::Error::Failed(TunePlanFailure::OutOfReach(OutOfReach { nearest }))) =
             TUNE.plan(&Wish::with_defaults(seconds * SECOND, 0))
         else {
             panic!("{seconds} seconds should be out of reach");
@@ -111,7 +113,7 @@ fn mistakes_come_back_as_errors() {
         assert!(matches!(result, Err(stet::Error::Call(_))));
     }
 
-    let wish = Wish { frames: 0, tolerance: 0, max_difference: f32::NAN };
+    let wish = Wish { max_difference: f32::NAN, ..Wish::with_defaults(0, 0) };
     assert!(matches!(TUNE.plan(&wish), Err(stet::Error::Call(_))));
     assert!(matches!(
         plan(480, 6).render(&samples, 0, &mut [0.0; 2]),
