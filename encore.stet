@@ -44,6 +44,8 @@ pub data Wish {
   max_difference: Difference = 0.35,
   // Each rules out the jump that's found from its first beat's phrase to its second's.
   bans: List<Splice> = [],
+  // Each may be taken however unlike its bars are, unless a ban names its very two beats.
+  approvals: List<Splice> = [],
 }
 
 // What's known about a recording. It doesn't keep the samples.
@@ -112,7 +114,7 @@ export fn Tune.jumps(self, max_difference: Difference) -> List<Jump> {
 
 // The jumps that a plan for this wish chooses among.
 export fn Tune.jumps_for(self, wish: Wish) -> List<Jump> fails BadSetting {
-  settings.offer(@jumps(wish.max_difference), @grid, wish.bans)
+  settings.offer(@jumps(wish.max_difference), @grid, @sounds, wish.bans, wish.approvals)
 }
 
 // Plans a route with few and smooth jumps, whose length is within the wish's tolerance.
@@ -136,11 +138,11 @@ export fn Tune.plan(self, wish: Wish) -> Route fails OutOfReach | BadSetting {
     }
   }
 
-  // **Alike.**
+  // **Alike,** unless the teacher approved that very splice.
   claim if succeeds {
     every jump in result.jumps {
-      jump.difference <= wish.max_difference
-        and likeness.is_fit(jump, @grid, @sounds, wish.max_difference)
+      likeness.is_measured(jump, @grid, @sounds)
+        and (jump.difference <= wish.max_difference or settings.is_named(jump, wish.approvals))
     }
   }
 
@@ -157,7 +159,13 @@ export fn Tune.plan(self, wish: Wish) -> Route fails OutOfReach | BadSetting {
   }
 
   jumps = @jumps_for(wish)
-  chosen = planner.choose_jumps(@grid, jumps, @rate, wish.frames, wish.tolerance)
+
+  // To the planner an approved splice is perfect. The route reports it as it was measured.
+  judged = jumps.map(jump => {
+    if settings.is_named(jump, wish.approvals) { Jump { ..jump, difference: 0.0 } } else { jump }
+  })
+
+  chosen = planner.choose_jumps(@grid, judged, @rate, wish.frames, wish.tolerance)
   planned = Route.new(@grid, @channels, chosen.map(at => jumps[at]), Int(@rate) / fades_per_second)
 
   nearest = planned.frames()

@@ -133,3 +133,21 @@ test "a banned splice is planned around, and the other direction stays" {
   expect taken.size == 2 and not taken.any(jump => jump.from >= 80 and jump.to < 16)
   expect plain().plan(Wish { ..wish, bans: [Splice { from: 5, to: 85 }] }).jumps.size == 1
 }
+
+test "an approved splice is taken however it measures, as often as needed, and reported as it is" {
+  tune = analyze(band.play_form("dab"))
+  wish = Wish { frames: 5 * phrase, tolerance: 0, approvals: [Splice { from: 16, to: 8 }] }
+
+  taken = tune.plan(wish).jumps
+  expect taken.map(jump => (jump.from, jump.to)) == [(16, 8), (16, 8)]
+  expect taken[0].difference > 1.0 and tune.jumps_for(wish) == [taken[0]]
+}
+
+test "an approved splice is preferred to one that measures better" {
+  tune = analyze(band.play_form("dacb"))
+  wish = Wish { frames: 5 * phrase, tolerance: 0 }
+  expect tune.plan(wish).jumps.map(jump => jump.from) == [20]
+
+  approved = Wish { ..wish, approvals: [Splice { from: 24, to: 16 }] }
+  expect tune.plan(approved).jumps.map(jump => jump.from) == [24]
+}

@@ -22,13 +22,24 @@ pub BadMarks is Shown {
 }
 
 // Why two beats don't make a splice.
-pub type Flaw = in_no_phrase(Size) | onto_itself
+pub type Flaw =
+  | in_no_phrase(Size)
+  | onto_itself
+  | breaks_count
+  | breaks_phrase
+  | breaks_opening_or_ending
+  | lacks_a_bar
 
 pub Flaw is Shown {
   fn text(self) -> Text {
     match self {
       :in_no_phrase(beat) => "names beat {beat}, which is in no phrase"
       :onto_itself => "lands on the beat that it leaves"
+      :breaks_count =>
+        "would break the count, since its beats aren't equally far into their phrases"
+      :breaks_phrase => "would break a phrase, since it joins the middles of unequal ones"
+      :breaks_opening_or_ending => "would break the opening or the ending"
+      :lacks_a_bar => "lacks a bar to compare on each side"
     }
   }
 }
@@ -135,13 +146,23 @@ pub fn Grid.allows(self, from: Size, to: Size) -> Bool {
   // Nothing else stands in a jump's way.
   claim if @keeps_count(from, to) and @spares_both_ends(from, to) { result }
 
-  left = @place(from) else return false
-  reached = @place(to) else return false
+  @flaw_in(from, to) is none
+}
 
-  left.position == reached.position
-    and (left.position == 0 or left.length == reached.length)
-    and from > @phrase_end(0)
-    and 0 < to <= @phrase_starts[@phrase_starts.size - 1]
+// Says why the marks don't allow a jump, if they don't.
+pub fn Grid.flaw_in(self, from: Size, to: Size) -> Flaw? {
+  left = @place(from) else return :in_no_phrase(from)
+  reached = @place(to) else return :in_no_phrase(to)
+
+  if left.position != reached.position { return :breaks_count }
+  if left.position > 0 and left.length != reached.length { return :breaks_phrase }
+  if from <= @phrase_end(0) or to > @phrase_starts[@phrase_starts.size - 1] {
+    return :breaks_opening_or_ending
+  }
+
+  // A crossfade needs a beat to lead in with.
+  if to == 0 { return :lacks_a_bar }
+  none
 }
 
 // Either both beats start a phrase, or they're equally far into phrases of the same length.

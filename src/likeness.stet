@@ -37,14 +37,16 @@ pub fn find_jumps(grid: Grid, sounds: [Sound], limit: F32) -> List<Jump> {
   jumps
 }
 
-// Says that the marks allow a jump, that its difference is the one between its own two bars, and
-// that this is within the limit.
-pub spec fn is_fit(jump: Jump, grid: Grid, sounds: [Sound], limit: F32) -> Bool {
+// Says that the marks allow a jump, and that its difference is the one between its own two bars.
+pub spec fn is_measured(jump: Jump, grid: Grid, sounds: [Sound]) -> Bool {
   sounds.size < grid.beats.size
     and grid.allows(jump.from, jump.to)
     and difference_around(grid, sounds, jump.from, jump.to) is some(difference)
     and identical(jump.difference, difference)
-    and difference <= limit
+}
+
+pub spec fn is_fit(jump: Jump, grid: Grid, sounds: [Sound], limit: F32) -> Bool {
+  is_measured(jump, grid, sounds) and jump.difference <= limit
 }
 
 // Says that wherever a fit jump leads from phrase `left` to another of the first `phrases`, `jumps`
@@ -108,7 +110,7 @@ fn best_jump(grid: Grid, sounds: [Sound], limit: F32, left: Size, reached: Size)
 }
 
 // Returns none if either beat is within a bar of an end, where there's too little to compare.
-fn difference_around(grid: Grid, sounds: [Sound], from: Size, to: Size) -> F32? {
+pub fn difference_around(grid: Grid, sounds: [Sound], from: Size, to: Size) -> F32? {
   require sounds.size < grid.beats.size
   claim never panics
   claim (result is not none) == (4 <= from <= sounds.size - 4 and 4 <= to <= sounds.size - 4)
