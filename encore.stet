@@ -6,7 +6,7 @@
 
 import ./src/grid { Grid }
 import ./src/likeness
-import ./src/planner
+import ./src/planner { Limits }
 import ./src/route { Channels, Jump, Route }
 import ./src/settings { BadSetting, Splice }
 import ./src/sound { SampleRate, Sound }
@@ -42,6 +42,8 @@ pub data Wish {
   tolerance: Size,
   // The most that the bars at a jump may differ.
   max_difference: Difference = 0.35,
+  // The most jumps that the route may take.
+  most_splices: Size? = none,
   // Each rules out the jump that's found from its first beat's phrase to its second's.
   bans: List<Splice> = [],
   // Each may be taken however unlike its bars are, unless a ban names its very two beats.
@@ -146,6 +148,9 @@ export fn Tune.plan(self, wish: Wish) -> Route fails OutOfReach | BadSetting {
     }
   }
 
+  // **Limits.**
+  claim if succeeds and wish.most_splices is some(most) { result.jumps.size <= most }
+
   // **Short crossfades.**
   claim if succeeds {
     every piece in result.pieces { piece.fade * 50 <= @rate }
@@ -166,9 +171,22 @@ export fn Tune.plan(self, wish: Wish) -> Route fails OutOfReach | BadSetting {
   })
 
   chosen = planner.choose_jumps(@grid, judged, @rate, wish.frames, wish.tolerance)
-  planned = Route.new(@grid, @channels, chosen.map(at => jumps[at]), Int(@rate) / fades_per_second)
+  var planned = @route_by(chosen, jumps)
 
-  nearest = planned.frames()
-  if (nearest - wish.frames).abs() > wish.tolerance { fail OutOfReach { nearest } }
+  // A refusal's length comes from the search within the limits, which is sure to find it again.
+  limits = Limits { splices: wish.most_splices }
+  if limits != Limits {} and not (wish.is_met_by(planned) and limits.are_kept_by(planned)) {
+    within = planner.choose_jumps_within(limits, @grid, judged, @rate, wish.frames, wish.tolerance)
+    planned = @route_by(within, jumps)
+    if not limits.are_kept_by(planned) { panic("the search went over a limit") }
+  }
+
+  if not wish.is_met_by(planned) { fail OutOfReach { nearest: planned.frames() } }
   planned
 }
+
+fn Tune.route_by(self, chosen: [Size], jumps: [Jump]) -> Route {
+  Route.new(@grid, @channels, chosen.map(at => jumps[at]), Int(@rate) / fades_per_second)
+}
+
+fn Wish.is_met_by(self, planned: Route) -> Bool { (planned.frames() - @frames).abs() <= @tolerance }

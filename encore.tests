@@ -151,3 +151,19 @@ test "an approved splice is preferred to one that measures better" {
   approved = Wish { ..wish, approvals: [Splice { from: 24, to: 16 }] }
   expect tune.plan(approved).jumps.map(jump => jump.from) == [24]
 }
+
+test "with few enough splices a wish is refused, and the nearest keeps the limit" {
+  wish = seconds(128, 1)
+  expect plain().plan(Wish { ..wish, most_splices: 2 }).jumps.size == 2
+  expect plain().plan(Wish { ..wish, most_splices: 1 }) fails OutOfReach { nearest: 8_800 }
+  expect plain().plan(Wish { ..wish, most_splices: 0 }) fails OutOfReach { nearest: 4_800 }
+}
+
+test "a ban and a limit on splices hold together" {
+  wish = Wish { ..seconds(88, 1), bans: [Splice { from: 85, to: 5 }], most_splices: 1 }
+  expect plain().plan(wish) fails OutOfReach { nearest: 8_000 }
+  expect plain().plan(Wish { ..wish, bans: [Splice { from: 5, to: 85 }] }).jumps.size == 1
+
+  taken = plain().plan(Wish { ..wish, most_splices: 2 }).jumps
+  expect taken.size == 2 and not taken.any(jump => jump.from >= 80 and jump.to < 16)
+}

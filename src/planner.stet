@@ -11,10 +11,10 @@
 // So it ends within half a tick of the wish, or else as near as any route does. It follows the
 // smoothest way too, or it would take any number of jumps to gain a few frames.
 
-part planner_facts
+part planner_facts, planner_limits
 
 import ./grid { Grid }
-import ./route { Jump }
+import ./route { Jump, Route }
 import ./sound { SampleRate }
 
 const ticks_per_second = 4
@@ -93,9 +93,7 @@ fn search<n>(grid: Grid, jumps: [Jump], goal: Goal, tick: Size, lanes: [Lane; n]
     invariant if last_step is some(last) { is_linked(last, trail) }
     invariant is_ranked(taken_up_to(last_step), best, goal, grid, jumps, tick)
 
-    // Past the wanted length, stop once even a route with no cost couldn't do better.
-    now = agenda.first_tick * tick
-    if now > goal.wanted and not goal.rank(now, 0.0).beats(best) { break }
+    if goal.is_over(agenda.first_tick * tick, best) { break }
 
     for place in 0..agenda.rows[0].size {
       invariant is_trail(trail)
@@ -119,12 +117,7 @@ fn search<n>(grid: Grid, jumps: [Jump], goal: Goal, tick: Size, lanes: [Lane; n]
         invariant is_ranked(taken_up_to(last_step), best, goal, grid, jumps, tick)
         invariant leads_to(way, beat, trail, grid, jumps, tick)
 
-        step = Step {
-          jump: exit.jump,
-          before: way.step,
-          taken: proof_only(taken_by(way.step, trail) + [exit.jump]),
-        }
-
+        step = step_after(way, exit, trail)
         prove is_exit(exit, beat, grid, jumps, tick)
         prove is_playable(step.taken, grid, jumps, tick)
         prove added_by(step.taken, grid, jumps) == way.time - exit.landing
@@ -152,6 +145,11 @@ data Rank { excess: Int, cost: F64 }
 fn Goal.rank(self, frames: Int, cost: F64) -> Rank {
   miss = (frames - @wanted).abs()
   Rank { excess: max(miss - @tolerance, 0), cost: cost + miss_cost * F64(miss) / F64(@rate) }
+}
+
+// Past the wanted length, a search stops once even a route with no cost couldn't do better.
+fn Goal.is_over(self, now: Int, best: Rank) -> Bool {
+  now > @wanted and not @rank(now, 0.0).beats(best)
 }
 
 fn Rank.beats(self, other: Rank) -> Bool {
@@ -192,6 +190,14 @@ data Way { time: Size, cost: F64, step: Size? }
 // A jump that a way took, and where the one before it is in the trail. Proofs also see all the
 // jumps up to this one.
 data Step { jump: Size, before: Size?, taken: ProofOnly<List<Size>> }
+
+fn step_after(way: Way, exit: Exit, trail: [Step]) -> Step {
+  Step {
+    jump: exit.jump,
+    before: way.step,
+    taken: proof_only(taken_by(way.step, trail) + [exit.jump]),
+  }
+}
 
 fn retrace(trail: [Step], last: Step?) -> List<Size> {
   proved require is_trail(trail) and if last is some(step) { is_linked(step, trail) }

@@ -205,3 +205,61 @@ test "a jump may follow another after just a quarter of a second, but no sooner"
   (frames_per_second, taken) = each((1_280, 2), (1_281, 1))
   expect choose_jumps(steady(), [jump(28, 12)], u32(frames_per_second), 1_600, 0).size == taken
 }
+
+fn planned_within(limits: Limits, grid: Grid, jumps: [Jump], wanted: Size, tolerance: Size) -> Int {
+  taken = choose_jumps_within(limits, grid, jumps, 100, wanted, tolerance).map(at => jumps[at])
+  for k in 1..taken.size { expect may_follow(grid, taken[k - 1], taken[k]) }
+  if limits.splices is some(most) { expect taken.size <= most }
+  grid.frames + taken.sum(next => grid.beats[next.from] - grid.beats[next.to])
+}
+
+// Every length that a route of at most so many jumps can have, found one more jump at a time.
+fn every_length_within(splices: Int, grid: Grid, jumps: [Jump]) -> List<Int> {
+  var lengths = Set.of([Int(grid.frames)]), routes: List<(Int?, Int)> = [(none, grid.frames)]
+  for _ in 0..splices {
+    var longer = Set<(Int?, Int)>()
+    for (last, length) in routes {
+      for at, next in jumps {
+        if last is some(before) and not may_follow(grid, jumps[before], next) { continue }
+        longer.add((at, length + grid.beats[next.from] - grid.beats[next.to]))
+      }
+    }
+
+    routes = longer.keys()
+    lengths.extend(routes.map(found => found.1))
+  }
+
+  lengths.keys()
+}
+
+test "within a limit on splices, no route is nearer, unless the miss is within an eighth of a second" (
+  seed: u32,
+) {
+  (grid, jumps) = loose_tune(seed)
+  most = Int(seed) / 7 % 12
+  lengths = every_length_within(most, grid, jumps)
+  for step in 0..6 {
+    wanted = (step * 1_000 + Int(seed) % 1_000) * grid.frames / 1_500
+    tolerance = [0, 12, 50][(step + Int(seed)) % 3]
+    least = lengths.map(length => (length - wanted).abs()).min() else panic("no lengths")
+
+    length = planned_within(Limits { splices: most }, grid, jumps, wanted, tolerance)
+    expect (length - wanted).abs() <= max(least, max(tolerance, 12))
+    expect planned_within(Limits { splices: most }, grid, jumps, length, 0) == length
+  }
+}
+
+// Two of the smooth repeat last as long as one of the rough one.
+fn repeats_within(splices: Size) -> List<Size> {
+  jumps = [jump(16, 8), jump(19, 3, 0.3)]
+  choose_jumps_within(Limits { splices }, steady(), jumps, rate, 960 + 4 * 320, 0).sorted()
+}
+
+test "a rough way with few splices isn't lost to a smooth one with many" {
+  expect repeats_within(4) == [1, 1, 1, 1]
+}
+
+test "the smoothest route within the limit is chosen, and not the one with the fewest splices" {
+  expect repeats_within(6) == [0, 0, 0, 0, 1, 1]
+  expect repeats_within(99) == List.filled(8, 0)
+}
