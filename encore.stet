@@ -42,6 +42,8 @@ pub data Wish {
   tolerance: Size,
   // The most that the bars at a jump may differ.
   max_difference: Difference = 0.35,
+  // The most times that any marked beat may be played. It's at least 1.
+  most_plays: Size? = none,
   // The most jumps that the route may take.
   most_splices: Size? = none,
   // Each rules out the jump that's found from its first beat's phrase to its second's.
@@ -116,6 +118,7 @@ export fn Tune.jumps(self, max_difference: Difference) -> List<Jump> {
 
 // The jumps that a plan for this wish chooses among.
 export fn Tune.jumps_for(self, wish: Wish) -> List<Jump> fails BadSetting {
+  if wish.most_plays == 0 { fail BadSetting.no_plays }
   settings.offer(@jumps(wish.max_difference), @grid, @sounds, wish.bans, wish.approvals)
 }
 
@@ -150,6 +153,9 @@ export fn Tune.plan(self, wish: Wish) -> Route fails OutOfReach | BadSetting {
 
   // **Limits.**
   claim if succeeds and wish.most_splices is some(most) { result.jumps.size <= most }
+  claim if succeeds and wish.most_plays is some(most) {
+    every beat in 0..@grid.beats.size { result.plays_of(beat) <= most }
+  }
 
   // **Short crossfades.**
   claim if succeeds {
@@ -174,7 +180,7 @@ export fn Tune.plan(self, wish: Wish) -> Route fails OutOfReach | BadSetting {
   var planned = @route_by(chosen, jumps)
 
   // A refusal's length comes from the search within the limits, which is sure to find it again.
-  limits = Limits { splices: wish.most_splices }
+  limits = Limits { plays: wish.most_plays, splices: wish.most_splices }
   if limits != Limits {} and not (wish.is_met_by(planned) and limits.are_kept_by(planned)) {
     within = planner.choose_jumps_within(limits, @grid, judged, @rate, wish.frames, wish.tolerance)
     planned = @route_by(within, jumps)

@@ -167,3 +167,17 @@ test "a ban and a limit on splices hold together" {
   taken = plain().plan(Wish { ..wish, most_splices: 2 }).jumps
   expect taken.size == 2 and not taken.any(jump => jump.from >= 80 and jump.to < 16)
 }
+
+test "with few enough plays a wish is refused, and the nearest can be had with as few" {
+  wish = seconds(128, 1)
+  expect plain().plan(Wish { ..wish, most_plays: 3 }).frames() == 12_800
+  expect plain().plan(Wish { ..wish, most_plays: 2 }) fails OutOfReach { nearest: 8_800 }
+  expect plain().plan(Wish { ..seconds(88, 0), most_plays: 2 }).most_plays() == 2
+  expect plain().plan(Wish { ..wish, most_plays: 1 }) fails OutOfReach { nearest: 4_800 }
+}
+
+test "no plays at all is a bad setting, even for a wish that the recording meets" {
+  wish = Wish { ..seconds(48, 1), most_plays: 0 }
+  expect plain().plan(wish) fails BadSetting.no_plays
+  expect plain().jumps_for(wish) fails BadSetting.no_plays
+}

@@ -4,17 +4,35 @@
 // beat in each tick. But a way only gives up its place to one with no more splices. So any way that
 // it drops lies between two that it keeps, which can go wherever that one could.
 //
+// That isn't so with a limit on plays, where a way's future depends on all that it has played.
+// There are too many such pasts to follow, so the search follows as many more as a budget allows,
+// and may miss a route.
+//
 // That's many more ways, so they only stop at the beats where a jump leaves or lands.
 
 part of planner
 
-pub data Limits { splices: Size? = none }
+import random
+
+// With a limit on plays, the search may follow this many walks at first, and this many more for
+// each tick. So its time still grows with the wanted length, and a small tune is searched almost in
+// full.
+const first_budget = 100_000
+const budget_per_tick = 150
+
+// The walks that reach one stop in one tick may use up one part in this many of what's left.
+const budget_parts = 512
+
+pub data Limits { plays: Size? = none, splices: Size? = none }
 
 fn Limits.allow_splices(self, splices: Int) -> Bool {
   if @splices is some(most) { splices <= most } else { true }
 }
 
-pub fn Limits.are_kept_by(self, planned: Route) -> Bool { @allow_splices(planned.jumps.size) }
+pub fn Limits.are_kept_by(self, planned: Route) -> Bool {
+  @allow_splices(planned.jumps.size)
+    and if @plays is some(most) { planned.most_plays() <= most } else { true }
+}
 
 // The same as `choose_jumps`, for routes that keep the limits. Here too the goal only decides when
 // to stop, so a length that was found for one wish is found again when it's asked for.
@@ -37,45 +55,55 @@ pub fn choose_jumps_within(
 
   var waiting = Waiting { stops: stops.size, tick }, trail = List<Step>()
   var best = goal.rank(grid.frames, 0.0), last_step: Step? = none
+  var budget = first_budget
   waiting.add(0, Walk {
     way: Way { time: grid.beats[stops[0]], cost: 0.0, step: none },
     splices: 0,
+    tally: limits.plays.map(most => Tally { most, plays: List.filled(stops.size, 0) }),
   })
 
   while not waiting.rows.is_empty() and not goal.is_over(waiting.first_tick * tick, best) {
     for stop, beat in stops {
       var walks = waiting.remove(stop)
       walks.retain(walk => limits.allow_splices(walk.splices + 1))
-      winnow(edit walks)
+      winnow(edit walks, budget / budget_parts)
+      budget -= walks.size
 
       for walk in take walks {
         way = walk.way
         for exit in exits[beat] {
+          var tally = copy walk.tally
+          landing = stop_from(jumps[exit.jump].to, stops)
+          if edit tally is some(counts) { counts.jump(stop, landing) }
+
           step = step_after(way, exit, trail)
           cost = way.cost + exit.cost
           rank = goal.rank(way.time + grid.frames - exit.landing, cost)
-          if rank.beats(best) { (best, last_step) = (rank, step) }
+          if not is_blocked(tally) and rank.beats(best) { (best, last_step) = (rank, step) }
 
           next = stop_from(exit.settled else continue, stops)
-          if next == stops.size { continue }
+          if next == stops.size or not play(edit tally, landing, next) { continue }
 
           time = way.time + grid.beats[stops[next]] - exit.landing
           waiting.add(next, Walk {
             way: Way { time, cost, step: trail.size },
             splices: walk.splices + 1,
+            tally,
           })
 
           trail.push(step)
         }
 
-        if stop + 1 < stops.size {
+        var tally = take walk.tally
+        if stop + 1 < stops.size and play(edit tally, stop, stop + 1) {
           time = way.time + grid.beats[stops[stop + 1]] - grid.beats[beat]
-          waiting.add(stop + 1, Walk { ..walk, way: Way { ..way, time } })
+          waiting.add(stop + 1, Walk { way: Way { ..way, time }, splices: walk.splices, tally })
         }
       }
     }
 
     waiting.advance()
+    budget += budget_per_tick
   }
 
   retrace(trail, last_step)
@@ -93,19 +121,55 @@ fn stops_of(jumps: [Jump]) -> List<Size> {
 // The position of the first stop that isn't before this beat.
 fn stop_from(beat: Size, stops: [Size]) -> Size { stops.partition_point(stop => stop < beat) }
 
-// A way, and what it has used of the limits.
-data Walk { way: Way, splices: Size }
+// A way, and what it has used of the limits. It only has a tally if plays are limited.
+data Walk { way: Way, splices: Size, tally: Tally? }
 
-// Keeps those worth following, of the walks that reach a stop in the same tick.
-fn winnow(edit walks: List<Walk>) {
-  walks.sort_by(walk => (walk.splices, walk.way.cost))
+data Tally {
+  most: Size,
+  // How often the beats from each stop to the next have been played.
+  plays: List<u32>,
+  // Walks that took the same jumps in another order have played the same beats, and share this.
+  hash: u64 = 0,
+  // Playing straight on to the end would go over the limit.
+  is_blocked: Bool = false,
+}
 
-  var earliest = Int.max_value(), latest = -1, smoothest = F64.infinity()
+fn Tally.jump(edit self, from: Size, to: Size) {
+  @hash = @hash +% hash_of(from) -% hash_of(to)
+  @is_blocked = @plays[to..].any(count => count >= @most)
+}
+
+fn hash_of(stop: Size) -> u64 {
+  var rng = random.new(u64(stop))
+  u64(rng.below(Int.max_value()))
+}
+
+// Counts the beats from one stop up to another, and says whether that was within the limit.
+fn play(edit tally: Tally?, from: Size, to: Size) -> Bool {
+  edit counts = tally else return true
+  for edit count in counts.plays[from..to] {
+    if count >= counts.most { return false }
+    count += 1
+  }
+
+  true
+}
+
+fn is_blocked(tally: Tally?) -> Bool { tally is some(counts) and counts.is_blocked }
+
+// Keeps those worth following, of the walks that reach a stop in the same tick. That's each one
+// that beats all before it in some lane, and the first `width` that have played different beats.
+fn winnow(edit walks: List<Walk>, width: Int) {
+  walks.sort_by(walk => (is_blocked(walk.tally), walk.splices, walk.way.cost))
+
+  var earliest = Int.max_value(), latest = -1, smoothest = F64.infinity(), seen = Set<u64>()
   walks.retain(walk => {
     Way { time, cost, .. } = walk.way
     is_best = time < earliest or time > latest or cost < smoothest
     (earliest, latest, smoothest) = (min(earliest, time), max(latest, time), min(smoothest, cost))
-    is_best
+
+    is_new = walk.tally is some(tally) and seen.size < width and seen.add(tally.hash)
+    is_best or is_new
   })
 }
 

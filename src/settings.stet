@@ -11,11 +11,12 @@ pub data Splice { from: Size, to: Size }
 Splice is Ordered
 
 // Which of a wish's settings is wrong, and why.
-pub type BadSetting = ban(Splice, Flaw) | approval(Splice, Flaw)
+pub type BadSetting = no_plays | ban(Splice, Flaw) | approval(Splice, Flaw)
 
 pub BadSetting is Shown {
   fn text(self) -> Text {
     match self {
+      :no_plays => "most plays is 0, but the opening and ending have to be played"
       :ban(splice, flaw) => "the ban on {splice.from} to {splice.to} {flaw}"
       :approval(splice, flaw) => "the approval of {splice.from} to {splice.to} {flaw}"
     }
