@@ -17,8 +17,8 @@ import random
 // With a limit on plays, the search may follow this many walks at first, and this many more for
 // each tick. So its time still grows with the wanted length, and a small tune is searched almost in
 // full.
-const first_budget = 100_000
-const budget_per_tick = 150
+const first_budget = 250_000
+const budget_per_tick = 250
 
 // The walks that reach one stop in one tick may use up one part in this many of what's left.
 const budget_parts = 512
