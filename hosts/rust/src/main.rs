@@ -3,16 +3,24 @@
 use practice::{band, files};
 use std::io::{BufWriter, Write};
 use std::{error::Error, fs, process::ExitCode};
-use stet_encore::{stet, OutOfReach, TunePlanFailure, Wish};
+use stet_encore::{stet, OutOfReach, Splice, TunePlanFailure, Wish};
 
 const USAGE: &str = "usage: practice demo TUNE.wav TUNE.marks
-       practice stretch TUNE.wav TUNE.marks SECONDS TOLERANCE_SECONDS OUT.wav";
+       practice stretch TUNE.wav TUNE.marks SECONDS TOLERANCE_SECONDS OUT.wav [OPTIONS]
+options:
+  --most-plays N       play no beat more than N times
+  --most-splices N     make no more than N splices
+  --ban FROM:TO        rule out the splice from one beat's phrase to the other's (may be repeated)
+  --approve FROM:TO    allow this splice, however unlike its bars are (may be repeated)
+  --max-difference D   how unlike the bars at a splice may be (0.35 unless it's given)";
 
 fn main() -> ExitCode {
     let arguments: Vec<String> = std::env::args().skip(1).collect();
     let result = match arguments.iter().map(String::as_str).collect::<Vec<_>>()[..] {
         ["demo", wav, marks] => demo(wav, marks),
-        ["stretch", wav, marks, length, slack, out] => stretch(wav, marks, length, slack, out),
+        ["stretch", wav, marks, length, slack, out, ref options @ ..] => {
+            stretch(wav, marks, length, slack, out, options)
+        }
         _ => Err(USAGE.into()),
     };
 
@@ -34,14 +42,17 @@ fn stretch(
     length: &str,
     tolerance: &str,
     out: &str,
+    options: &[&str],
 ) -> Result<(), Box<dyn Error>> {
+    let settings = settings_in(options)?;
     let wav = fs::read(wav).map_err(|error| format!("{wav}: {error}"))?;
     let marks = fs::read_to_string(marks).map_err(|error| format!("{marks}: {error}"))?;
     let recording = files::read(&wav, &marks)?;
     let tune = recording.analyze()?;
 
     let rate = recording.rate;
-    let wish = Wish::with_defaults(frames_in(length, rate)?, frames_in(tolerance, rate)?);
+    let (frames, tolerance) = (frames_in(length, rate)?, frames_in(tolerance, rate)?);
+    let wish = Wish { frames, tolerance, ..settings };
     // Planning takes longer for a longer wish, so first see that a WAV file could hold it.
     files::wav_header(&recording, wish.frames)?;
     let route = match tune.plan(&wish) {
@@ -64,6 +75,38 @@ fn stretch(
     }
     println!("{}  end", clock(route.frames()?, rate));
     Ok(())
+}
+
+/// Returns a wish with the options' settings, and no length yet. If a limit is given twice the
+/// stricter one holds, so that neither is broken.
+fn settings_in(options: &[&str]) -> Result<Wish, String> {
+    let mut wish = Wish::with_defaults(0, 0);
+    let (mut plays, mut splices, mut differences) = (Vec::new(), Vec::new(), Vec::new());
+    for option in options.chunks(2) {
+        let &[name, value] = option else { return Err(USAGE.into()) };
+        let unusable = || format!("{value:?} isn't a usable value for {name}");
+        match name {
+            "--most-plays" => plays.push(value.parse().map_err(|_| unusable())?),
+            "--most-splices" => splices.push(value.parse().map_err(|_| unusable())?),
+            "--ban" => wish.bans.push(splice_in(value).ok_or_else(unusable)?),
+            "--approve" => wish.approvals.push(splice_in(value).ok_or_else(unusable)?),
+            "--max-difference" => {
+                let limit = value.parse().ok().filter(|limit| *limit >= 0.0);
+                differences.push(limit.ok_or_else(unusable)?);
+            }
+            _ => return Err(USAGE.into()),
+        }
+    }
+
+    wish.most_plays = plays.into_iter().min();
+    wish.most_splices = splices.into_iter().min();
+    wish.max_difference = differences.into_iter().reduce(f32::min).unwrap_or(wish.max_difference);
+    Ok(wish)
+}
+
+fn splice_in(text: &str) -> Option<Splice> {
+    let (from, to) = text.split_once(':')?;
+    Some(Splice { from: from.parse().ok()?, to: to.parse().ok()? })
 }
 
 /// Rounds to the nearest frame, so that a length that was printed can be asked for.

@@ -1,7 +1,8 @@
 //! Runs the built command on the demo's files.
 
 use practice::files;
-use std::{fs, path::Path, process::Command};
+use std::path::{Path, PathBuf};
+use std::{fs, process::Command};
 
 /// Returns what the command printed, or its complaint if it failed.
 fn run(folder: &Path, line: &str) -> Result<String, String> {
@@ -16,9 +17,7 @@ fn run(folder: &Path, line: &str) -> Result<String, String> {
 
 #[test]
 fn the_demo_is_stretched_from_file_to_file() {
-    let folder = Path::new(env!("CARGO_TARGET_TMPDIR")).join(std::process::id().to_string());
-    fs::create_dir_all(&folder).unwrap();
-    run(&folder, "demo a.wav a.marks").unwrap();
+    let folder = demo_folder("plain");
     let read = |name| fs::read(folder.join(name)).unwrap();
     let stretch = |times: &str| run(&folder, &format!("stretch a.wav a.marks {times} b.wav"));
 
@@ -47,5 +46,69 @@ fn the_demo_is_stretched_from_file_to_file() {
     assert_eq!(stretch("480 6").unwrap_err(), "beat 1 isn't later than the one before it\n");
     fs::write(folder.join("a.wav"), &read("a.wav")[..1_000]).unwrap();
     assert_eq!(stretch("480 6").unwrap_err(), "that isn't a whole WAV file\n");
+    fs::remove_dir_all(folder).unwrap();
+}
+
+/// Writes the demo's files to a folder of their own.
+fn demo_folder(name: &str) -> PathBuf {
+    let name = format!("{}-{name}", std::process::id());
+    let folder = Path::new(env!("CARGO_TARGET_TMPDIR")).join(name);
+    fs::create_dir_all(&folder).unwrap();
+    run(&folder, "demo a.wav a.marks").unwrap();
+    folder
+}
+
+#[test]
+fn options_shape_the_route() {
+    let folder = demo_folder("options");
+    let stretch = |rest: &str| run(&folder, &format!("stretch a.wav a.marks {rest}"));
+
+    let usual = "2:48  beat 508 to beat 60, difference 0.31\n\
+                 5:16  beat 508 to beat 60, difference 0.31\n7:57  end\n";
+    assert_eq!(stretch("480 6 b.wav").unwrap(), usual);
+    assert_eq!(stretch("480 6 b.wav --most-plays 3 --most-splices 2").unwrap(), usual);
+
+    let banned = stretch("480 6 b.wav --ban 508:60 --ban 442:58").unwrap();
+    assert!(!banned.contains("508 to beat 60") && !banned.contains("442 to beat 58"));
+    assert_eq!(
+        stretch("350 3 b.wav --approve 528:16 --max-difference 0").unwrap(),
+        "2:55  beat 528 to beat 16, difference 1.58\n5:50  end\n"
+    );
+
+    for (options, nearest) in [
+        ("--most-splices 1", "5:28, or 328.984739"),
+        ("--most-splices 1 --most-splices 9", "5:28, or 328.984739"),
+        ("--most-plays 1", "3:00, or 180.813673"),
+        ("--max-difference 0.1", "3:00, or 180.813673"),
+    ] {
+        let complaint = stretch(&format!("350 3 b.wav {options}")).unwrap_err();
+        assert_eq!(complaint, format!("the nearest length is {nearest} seconds\n"));
+        stretch(&format!("{} 0 b.wav {options}", &nearest[9..])).unwrap();
+    }
+    fs::remove_dir_all(folder).unwrap();
+}
+
+#[test]
+fn a_bad_setting_is_explained_and_nothing_is_written() {
+    let folder = demo_folder("bad");
+    for (options, why) in [
+        ("--most-plays 0", "most plays is 0, but"),
+        ("--ban 544:60", "the ban on 544 to 60 names beat 544, which is in no phrase"),
+        ("--approve 48:48", "the approval of 48 to 48 lands on the beat that it leaves"),
+        ("--approve 508:61", "the approval of 508 to 61 would break the count"),
+        ("--approve 532:20", "the approval of 532 to 20 would break a phrase"),
+        ("--approve 8:536", "the approval of 8 to 536 would break the opening or the ending"),
+        ("--approve 541:13", "the approval of 541 to 13 lacks a bar"),
+        ("--ban 508", "\"508\" isn't a usable value for --ban"),
+        ("--most-splices -1", "\"-1\" isn't a usable value for --most-splices"),
+        ("--max-difference NaN", "\"NaN\" isn't a usable value for --max-difference"),
+        ("--most-plays", "usage: "),
+        ("--most-play 3", "usage: "),
+    ] {
+        let line = format!("stretch a.wav a.marks 180 2 b.wav {options}");
+        let complaint = run(&folder, &line).unwrap_err();
+        assert!(complaint.starts_with(why), "{complaint}");
+        assert!(!folder.join("b.wav").exists());
+    }
     fs::remove_dir_all(folder).unwrap();
 }
