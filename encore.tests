@@ -181,3 +181,99 @@ test "no plays at all is a bad setting, even for a wish that the recording meets
   expect plain().plan(wish) fails BadSetting.no_plays
   expect plain().jumps_for(wish) fails BadSetting.no_plays
 }
+
+// A pickup beat and six phrases with loose beats, and a wish with settings drawn at random.
+// Each sample is its own position, and at this rate there's no crossfade to hide it.
+fn drawn_wish(seed: u32) -> (Tune, List<F32>, Wish) {
+  var rng = random.new(u64(seed)), phrase_starts = List<Size>(), count = 1
+  for _ in 0..6 {
+    phrase_starts.push(count)
+    count += [6, 8, 8][rng.below(3)]
+  }
+
+  var beats = List<Size>(), end = 0
+  for _ in 0..count {
+    beats.push(end)
+    end += 12 + rng.below(3)
+  }
+
+  samples = List.filled_by(end, at => F32(at))
+  tune = Tune.analyze(samples, 1, 40, beats, phrase_starts)
+  differences = tune.jumps(F32.infinity()).map(jump => jump.difference).sorted()
+  var wish = Wish {
+    frames: rng.below(3 * end),
+    tolerance: [0, 5, 60][rng.below(3)],
+    max_difference: differences[rng.below(8)],
+    most_plays: if rng.below(3) > 0 { 1 + rng.below(3) } else { none },
+    most_splices: if rng.below(3) > 0 { rng.below(6) } else { none },
+  }
+
+  // The teacher approves anything at all that the library accepts.
+  for _ in 0..20 {
+    splice = Splice { from: rng.below(count), to: rng.below(count) }
+    _ = tune.jumps_for(Wish { ..wish, approvals: [splice] }) catch _ { continue }
+    wish.approvals.push(splice)
+  }
+
+  for jump in tune.jumps_for(wish) {
+    if rng.below(8) == 0 { wish.bans.push(Splice { from: jump.from, to: jump.to }) }
+  }
+
+  (tune, samples, wish)
+}
+
+// The length of the wish's route, or else the nearest.
+fn reach(tune: Tune, wish: Wish) -> Size {
+  tune.plan(wish).frames() catch OutOfReach(e) { e.nearest }
+}
+
+fn phrase_around(beat: Int, starts: [Size]) -> Int { starts.count(start => start <= beat) - 1 }
+
+test "whatever the settings, the nearest can be had, and a listener hears no rule broken" (
+  seed: u32,
+  slack: u8,
+) {
+  (tune, samples, wish) = drawn_wish(seed)
+  starts = tune.grid.phrase_starts
+  output = render(tune.plan(Wish { ..wish, frames: reach(tune, wish), tolerance: slack }), samples)
+  heard = output.filter_map(sample => tune.grid.beats.find_where(frame => F32(frame) == sample))
+
+  whole = List.filled_by(tune.grid.beats.size, beat => beat)
+  expect heard[..starts[1]] == whole[..starts[1]]
+  expect heard.last_items(whole.size - starts[5]) == whole[starts[5]..]
+  if wish.most_plays is some(most) {
+    for beat in whole { expect heard.count(played => played == beat) <= most }
+  }
+
+  var splices = 0
+  for k in 1..heard.size {
+    (from, to) = (heard[k - 1] + 1, heard[k])
+    if from == to { continue }
+    splices += 1
+
+    (left, reached) = (phrase_around(from, starts), phrase_around(to, starts))
+    expect from - starts[left] == to - starts[reached]
+    for ban in wish.bans {
+      expect ban != Splice { from, to }
+      expect wish.approvals.has(Splice { from, to })
+        or (phrase_around(ban.from, starts), phrase_around(ban.to, starts)) != (left, reached)
+    }
+  }
+
+  if wish.most_splices is some(most) { expect splices <= most }
+}
+
+test "entries may be repeated or reordered, and limits that a route keeps don't change it" (
+  seed: u32,
+) {
+  (tune, _, drawn) = drawn_wish(seed)
+  wish = Wish { ..drawn, frames: reach(tune, drawn) }
+  bans = wish.bans.reversed() + wish.bans
+  approvals = wish.approvals.reversed() + wish.approvals
+  expect tune.plan(Wish { ..wish, bans, approvals }).jumps == tune.plan(wish).jumps
+
+  free = Wish { ..wish, tolerance: 60, most_plays: none, most_splices: none }
+  usual = tune.plan(free)
+  tight = Wish { ..free, most_plays: usual.most_plays(), most_splices: usual.jumps.size }
+  expect tune.plan(tight).jumps == usual.jumps
+}
