@@ -116,8 +116,50 @@ export fn Tune.jumps(self, max_difference: Difference) -> List<Jump> {
   likeness.find_jumps(@grid, @sounds, max_difference)
 }
 
+// Says that none of a wish's settings is bad.
+spec fn Tune.accepts(self, wish: Wish) -> Bool {
+  (if wish.most_plays is some(most) { most >= 1 })
+    and (every ban in wish.bans { settings.is_good_ban(ban, @grid) })
+    and every approval in wish.approvals { settings.is_good_approval(approval, @grid) }
+}
+
+// Says that a jump isn't banned, that it's reported as it was measured, and that its bars are alike
+// unless the teacher approved that very splice.
+spec fn Tune.may_take(self, jump: Jump, wish: Wish) -> Bool {
+  not settings.is_banned(jump, @grid, wish.bans, wish.approvals)
+    and likeness.is_measured(jump, @grid, @sounds)
+    and (jump.difference <= wish.max_difference or settings.names(wish.approvals, jump))
+}
+
 // The jumps that a plan for this wish chooses among.
 export fn Tune.jumps_for(self, wish: Wish) -> List<Jump> fails BadSetting {
+  claim succeeds == @accepts(wish)
+
+  // **Count,** **whole phrases,** and **opening and ending,** whatever is approved.
+  claim if succeeds {
+    every jump in result {
+      @grid.keeps_count(jump.from, jump.to) and @grid.spares_both_ends(jump.from, jump.to)
+    }
+  }
+
+  claim if succeeds {
+    every jump in result { @may_take(jump, wish) }
+  }
+
+  // Nothing but a ban removes a jump.
+  claim if succeeds {
+    every jump in @jumps(wish.max_difference) {
+      settings.is_banned(jump, @grid, wish.bans, wish.approvals)
+        or settings.joins(result, jump.from, jump.to)
+    }
+  }
+
+  claim if succeeds {
+    every approval in wish.approvals {
+      wish.bans.has(approval) or settings.joins(result, approval.from, approval.to)
+    }
+  }
+
   if wish.most_plays == 0 { fail BadSetting.no_plays }
   settings.offer(@jumps(wish.max_difference), @grid, @sounds, wish.bans, wish.approvals)
 }
@@ -130,8 +172,10 @@ export fn Tune.plan(self, wish: Wish) -> Route fails OutOfReach | BadSetting {
   // **Length.**
   claim if succeeds { (result.frames() - wish.frames).abs() <= wish.tolerance }
 
+  claim (fails BadSetting) == not @accepts(wish)
+
   // A tune that's near enough already is never refused, and no refusal names a worse length.
-  claim if (@grid.frames - wish.frames).abs() <= wish.tolerance { succeeds }
+  claim if @accepts(wish) and (@grid.frames - wish.frames).abs() <= wish.tolerance { succeeds }
   claim if fails OutOfReach { nearest } {
     wish.tolerance < (nearest - wish.frames).abs() <= (@grid.frames - wish.frames).abs()
   }
@@ -143,12 +187,9 @@ export fn Tune.plan(self, wish: Wish) -> Route fails OutOfReach | BadSetting {
     }
   }
 
-  // **Alike,** unless the teacher approved that very splice.
+  // **Alike,** and **bans.**
   claim if succeeds {
-    every jump in result.jumps {
-      likeness.is_measured(jump, @grid, @sounds)
-        and (jump.difference <= wish.max_difference or settings.is_named(jump, wish.approvals))
-    }
+    every jump in result.jumps { @may_take(jump, wish) }
   }
 
   // **Limits.**
@@ -177,12 +218,14 @@ export fn Tune.plan(self, wish: Wish) -> Route fails OutOfReach | BadSetting {
   })
 
   chosen = planner.choose_jumps(@grid, judged, @rate, wish.frames, wish.tolerance)
+  prove planner.added_by(chosen, @grid, jumps) == planner.added_by(chosen, @grid, judged)
   var planned = @route_by(chosen, jumps)
 
   // A refusal's length comes from the search within the limits, which is sure to find it again.
   limits = Limits { plays: wish.most_plays, splices: wish.most_splices }
   if limits != Limits {} and not (wish.is_met_by(planned) and limits.are_kept_by(planned)) {
     within = planner.choose_jumps_within(limits, @grid, judged, @rate, wish.frames, wish.tolerance)
+    prove planner.added_by(within, @grid, jumps) == planner.added_by(within, @grid, judged)
     planned = @route_by(within, jumps)
     if not limits.are_kept_by(planned) { panic("the search went over a limit") }
   }
@@ -192,6 +235,13 @@ export fn Tune.plan(self, wish: Wish) -> Route fails OutOfReach | BadSetting {
 }
 
 fn Tune.route_by(self, chosen: [Size], jumps: [Jump]) -> Route {
+  proved require every jump in jumps { @grid.allows(jump.from, jump.to) }
+  proved require planner.is_playable(chosen, @grid, jumps, Int(@rate).ceil_div(4))
+  claim result.frames() == @grid.frames + planner.added_by(chosen, @grid, jumps)
+  claim every k in 1..result.jumps.size {
+    result.jumps[k - 1].to + 8 <= result.jumps[k].from and result.pieces[k].frames * 4 >= @rate
+  }
+
   Route.new(@grid, @channels, chosen.map(at => jumps[at]), Int(@rate) / fades_per_second)
 }
 

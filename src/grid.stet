@@ -114,6 +114,11 @@ pub spec fn Grid.is_in_phrase(self, beat: Int, phrase: Int) -> Bool {
 
 // Returns none for a beat that's in no phrase, such as a pickup before the first.
 pub fn Grid.phrase_of(self, beat: Size) -> Size? {
+  claim (result is not none) == (@phrase_starts[0] <= beat < @beats.size)
+  claim every phrase: Int {
+    @is_in_phrase(beat, phrase) == (result is some(found) and found == phrase)
+  }
+
   begun = @phrase_starts.partition_point(start => start <= beat)
   if begun == 0 or beat >= @beats.size { none } else { begun - 1 }
 }
@@ -151,6 +156,8 @@ pub fn Grid.allows(self, from: Size, to: Size) -> Bool {
 
 // Says why the marks don't allow a jump, if they don't.
 pub fn Grid.flaw_in(self, from: Size, to: Size) -> Flaw? {
+  claim (result is none) == (@keeps_count(from, to) and @spares_both_ends(from, to))
+
   left = @place(from) else return :in_no_phrase(from)
   reached = @place(to) else return :in_no_phrase(to)
 

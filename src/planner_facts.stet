@@ -47,6 +47,29 @@ spec fn Agenda.is_sound(self, trail: [Step], grid: Grid, jumps: [Jump], tick: In
   }
 }
 
+spec fn Waiting.way_at(self, row: Int, stop: Int, place: Int) -> Way? {
+  if 0 <= row < @rows.size and 0 <= stop < @rows[row].size and 0 <= place < @rows[row][stop].size {
+    @rows[row][stop][place].way
+  } else {
+    none
+  }
+}
+
+spec fn Waiting.is_sound(
+  self,
+  stops: [Size],
+  trail: [Step],
+  grid: Grid,
+  jumps: [Jump],
+  tick: Int,
+) -> Bool {
+  every row: Int, stop: Int, place: Int {
+    if @way_at(row, stop, place) is some(way) {
+      0 <= stop < stops.size and leads_to(way, stops[stop], trail, grid, jumps, tick)
+    }
+  }
+}
+
 // Says that a rank is that of the route's real length, and no worse than the recording's own.
 spec fn is_ranked(
   taken: [Size],

@@ -63,20 +63,47 @@ pub fn choose_jumps_within(
   })
 
   while not waiting.rows.is_empty() and not goal.is_over(waiting.first_tick * tick, best) {
+    invariant is_trail(trail)
+    invariant waiting.is_sound(stops, trail, grid, jumps, tick)
+    invariant if last_step is some(last) { is_linked(last, trail) }
+    invariant is_ranked(taken_up_to(last_step), best, goal, grid, jumps, tick)
+
     for stop, beat in stops {
+      invariant is_trail(trail)
+      invariant waiting.is_sound(stops, trail, grid, jumps, tick)
+      invariant if last_step is some(last) { is_linked(last, trail) }
+      invariant is_ranked(taken_up_to(last_step), best, goal, grid, jumps, tick)
+
       var walks = waiting.remove(stop)
       walks.retain(walk => limits.allow_splices(walk.splices + 1))
       winnow(edit walks, budget / budget_parts)
       budget -= walks.size
 
+      spec kept = walks
       for walk in take walks {
+        invariant is_trail(trail)
+        invariant waiting.is_sound(stops, trail, grid, jumps, tick)
+        invariant if last_step is some(last) { is_linked(last, trail) }
+        invariant is_ranked(taken_up_to(last_step), best, goal, grid, jumps, tick)
+        invariant every other in kept { leads_to(other.way, beat, trail, grid, jumps, tick) }
+
         way = walk.way
         for exit in exits[beat] {
+          invariant is_trail(trail)
+          invariant waiting.is_sound(stops, trail, grid, jumps, tick)
+          invariant if last_step is some(last) { is_linked(last, trail) }
+          invariant is_ranked(taken_up_to(last_step), best, goal, grid, jumps, tick)
+          invariant every other in kept { leads_to(other.way, beat, trail, grid, jumps, tick) }
+          invariant leads_to(way, beat, trail, grid, jumps, tick)
+
           var tally = copy walk.tally
           landing = stop_from(jumps[exit.jump].to, stops)
           if edit tally is some(counts) { counts.jump(stop, landing) }
 
           step = step_after(way, exit, trail)
+          prove is_exit(exit, beat, grid, jumps, tick)
+          prove is_playable(step.taken, grid, jumps, tick)
+          prove added_by(step.taken, grid, jumps) == way.time - exit.landing
           cost = way.cost + exit.cost
           rank = goal.rank(way.time + grid.frames - exit.landing, cost)
           if not is_blocked(tally) and rank.beats(best) { (best, last_step) = (rank, step) }
@@ -111,6 +138,8 @@ pub fn choose_jumps_within(
 
 // The first beat, and each one where a jump leaves or lands, in order.
 fn stops_of(jumps: [Jump]) -> List<Size> {
+  claim result.size > 0 and result.is_sorted()
+
   var stops: List<Size> = [0]
   for jump in jumps { stops.extend([jump.from, jump.to]) }
   stops.sort()
@@ -160,6 +189,10 @@ fn is_blocked(tally: Tally?) -> Bool { tally is some(counts) and counts.is_block
 // Keeps those worth following, of the walks that reach a stop in the same tick. That's each one
 // that beats all before it in some lane, and the first `width` that have played different beats.
 fn winnow(edit walks: List<Walk>, width: Int) {
+  claim every walk in walks {
+    any other in old walks { identical(other.way, walk.way) }
+  }
+
   walks.sort_by(walk => (is_blocked(walk.tally), walk.splices, walk.way.cost))
 
   var earliest = Int.max_value(), latest = -1, smoothest = F64.infinity(), seen = Set<u64>()
@@ -183,6 +216,11 @@ type Waiting {
 }
 
 fn Waiting.add(edit self, stop: Size, take walk: Walk) {
+  claim every row: Int, at: Int, place: Int {
+    identical(@way_at(row, at, place), (old self).way_at(row, at, place))
+      or (at == stop and identical(@way_at(row, at, place), walk.way))
+  }
+
   ticks_ahead = walk.way.time / @tick - @first_tick
   while @rows.size <= ticks_ahead { @rows.push_back([]) }
   edit row = @rows[ticks_ahead]
@@ -192,10 +230,21 @@ fn Waiting.add(edit self, stop: Size, take walk: Walk) {
 
 // Takes out the walks that reach a stop in the first tick.
 fn Waiting.remove(edit self, stop: Size) -> List<Walk> {
+  claim every place, walk in result { identical((old self).way_at(0, stop, place), walk.way) }
+  claim every row: Int, at: Int, place: Int {
+    if @way_at(row, at, place) is some(way) { identical((old self).way_at(row, at, place), way) }
+  }
+
   if @rows[0].is_empty() { [] } else { replace(edit @rows[0][stop], []) }
 }
 
 fn Waiting.advance(edit self) {
+  claim every row: Int, at: Int, place: Int {
+    if @way_at(row, at, place) is some(way) {
+      identical((old self).way_at(row + 1, at, place), way)
+    }
+  }
+
   _ = @rows.pop_front()
   @first_tick += 1
 }

@@ -150,8 +150,17 @@ export fn Route.most_plays(self) -> Size {
   claim any beat in 0..@grid.beats.size { @plays_of(beat) == result }
 
   var most: Size = 0
-  for frame in @grid.beats {
-    most = max(most, @pieces.count(piece => piece.source <= frame < piece.source + piece.frames))
+  for at, frame in @grid.beats {
+    invariant every beat in 0..at { @plays_of(beat) <= most }
+    invariant if at == 0 {
+      most == 0
+    } else {
+      any beat in 0..at { @plays_of(beat) == most }
+    }
+
+    plays = @pieces.count(piece => piece.source <= frame < piece.source + piece.frames)
+    prove plays == @plays_of(at)
+    most = max(most, plays)
   }
 
   most
