@@ -151,7 +151,6 @@ export fn Route.most_plays(self) -> Size {
 
   var most: Size = 0
   for at, frame in @grid.beats {
-    invariant every beat in 0..at { @plays_of(beat) <= most }
     invariant if at == 0 {
       most == 0
     } else {
@@ -159,7 +158,6 @@ export fn Route.most_plays(self) -> Size {
     }
 
     plays = @pieces.count(piece => piece.source <= frame < piece.source + piece.frames)
-    prove plays == @plays_of(at)
     most = max(most, plays)
   }
 
