@@ -22,6 +22,42 @@ take 6, and prints where to listen for the splices:
 For a tune of your own, pass a 16-bit WAV file, and a marks file with a line for each beat. A line has
 the beat's frame, and then ` phrase` if it starts one.
 
+## Shape the route
+
+Say that you listen at 2:48, and the splice sounds bad. Ban it by the two beats that were printed, and
+try again:
+
+    cargo run --release -- stretch /tmp/tune.wav /tmp/tune.marks 480 6 /tmp/long.wav --ban 508:60
+
+    2:27  beat 442 to beat 58, difference 0.26
+    3:53  beat 318 to beat 190, difference 0.19
+    5:16  beat 442 to beat 58, difference 0.26
+    7:57  end
+
+Listen to these, and add a `--ban` for each one that you don't like. Options go after the output's name,
+in any combination:
+
+| Option | In a `Wish` | What it does |
+|-|-|-|
+| `--most-plays 3` | `most_plays` | No beat is played more often, opening and ending included. It's at least 1. |
+| `--most-splices 2` | `most_splices` | The route has no more splices. It may be 0. |
+| `--ban 508:60` | `bans` | Rules out the jump that's found from the first beat's phrase to the second's, on whichever beat. The other direction stays. |
+| `--approve 528:16` | `approvals` | Allows this splice however unlike its bars measure, and counts it as perfect in choosing a route. Only a ban on the very same beats removes it. |
+| `--max-difference 0.25` | `max_difference` | How unlike the bars at any other splice may be. It's 0.35 unless you set it. |
+
+Beats count from 0. Give as many bans and approvals as you like. If you give a limit twice, the stricter
+holds. To find splices that are worth approving, raise `--max-difference` and listen.
+
+If the length is out of reach, the command names the nearest, which you can ask for with the same
+options. A bad setting, such as an approval that would break the count, is explained, and nothing is
+written.
+
+With `--most-plays`, trying every route would be too slow, so one may be missed. Against a full search
+on 200 small tunes, **1 of 2,000** wishes that could be met was refused. Asked for more than they can
+give, 2 of those tunes named a length short of their longest. The search's budget was set on those
+tunes, and on 800 others the counts were 2 of 8,000, and 5. Most misses were of the very longest route
+with four plays. Expect more on a tune of full length, where there's no full search to compare with.
+
 ## Call it
 
 Add `stet_encore = { path = "dist/rust" }` to your dependencies.
@@ -46,8 +82,12 @@ while position < route.frames()? {
 ```
 
 - Lengths come in steps of a phrase or more. If none is within your tolerance, `plan` fails with
-  `OutOfReach { nearest }`, and you can ask for that length, with the same `max_difference`. So that
-  the music never stops early, wish for the exercise's length plus the tolerance.
+  `TunePlanFailure::OutOfReach`, and you can ask for its `nearest` length, with the same settings. So
+  that the music never stops early, wish for the exercise's length plus the tolerance.
+- Add settings as in `Wish { most_plays: Some(3), bans: vec![Splice { from: 508, to: 60 }], ..wish }`.
+  A bad one fails with `TunePlanFailure::BadSetting`, which has the entry and its flaw.
+  `tune.jumps_for(&wish)` lists the jumps that a wish chooses among, and `route.most_plays()` says how
+  often the most-played beat is played.
 - Allow half a phrase of tolerance if you can. Eight minutes of the demo's band take two or three jumps
   within six seconds, but up to 17 within one. A tolerance under an eighth of a second may be refused
   though a route exists.
@@ -60,12 +100,14 @@ while position < route.frames()? {
 
 For three minutes of CD audio, analysis takes about 0.1 s on one core, planning eight minutes 10 ms, and
 rendering them 20 ms. A wish that's out of reach, or nearly so, is searched for twice, and takes about
-five times as long.
+five times as long. If the usual route doesn't do within most plays or most splices, there's a further
+search, and ten minutes of the demo then take up to 0.3 s in all. With a `max_difference` so high that
+any two of its phrases may be joined, they can take over 2 s.
 
 Planning time and memory grow with the length and the number of jumps on offer. Ten hours take about a
-second and 80 MB, and an absurd length uses up the player's memory. So limit a length that comes from
-outside, or call `stet::Limits::new().memory(256 << 20).run(|| tune.plan(&wish))`, which returns an
-error instead.
+second and 80 MB, or with that further search about 20 s and 1 GB, and an absurd length uses up the
+player's memory. So limit a length that comes from outside, or call
+`stet::Limits::new().memory(256 << 20).run(|| tune.plan(&wish))`, which returns an error instead.
 
 ## How alike the bars are
 
@@ -94,16 +136,18 @@ chords. Nobody has yet listened to the result, or tried the default limit on rea
 
 The proofs go by the marks that you gave, and assume that memory doesn't run out.
 
-For every jump that `jumps` lists, or that a route takes:
+For every jump that `jumps` or `jumps_for` lists, or that a route takes, whatever was approved:
 - It lands at the same position within a phrase that it left. Unless that's the first beat, the two
   phrases are equally long.
-- Its difference is the one that was measured between its own two bars, and isn't over your limit. What
-  that measure hears is only tested.
+- Its difference is the one that was measured between its own two bars, and isn't over your limit
+  unless you approved that very splice. What that measure hears is only tested.
 
 If two different phrases can be joined within your limit, `jumps` lists a jump between them with the
-least difference.
+least difference. `jumps_for` lists no jump that's banned, and every found or approved one that isn't.
 
 For every route that `plan` returns:
+- It takes no jump that's banned.
+- `most_plays` is the number of times that its most-played beat is played.
 - The sound is cut exactly on the jumps' beats, and at least eight beats and a quarter of a second are
   played from one jump to the next.
 - Everything up to the end of the first phrase, and everything from the start of the last, is rendered
@@ -116,21 +160,27 @@ For every route that `plan` returns:
   samples are within ±1, so are all those that it writes.
 
 `analyze` refuses no recording that has whole frames, finite samples, and at least one phrase, with marks
-in order and in range. `plan` never refuses a wish that the recording itself meets, and a refusal never
-names a length that's further from the wish than the recording's. `analyze`, `jumps` and `render` never
-panic on arguments that they accept. `render` doesn't allocate, and a call that it refuses writes nothing.
+in order and in range. `plan` and `jumps_for` refuse every bad setting, and call no good one bad. With
+good settings, `plan` never refuses a wish that the recording itself meets, and a refusal never names a
+length that's further from the wish than the recording's. `analyze`, `jumps` and `render` never panic on
+arguments that they accept. `render` doesn't allocate, and a call that it refuses writes nothing.
 
-**Checked on every call:** the route's length is within your tolerance.
+**Checked on every call:** the route's length is within your tolerance, and it keeps most plays and most
+splices. If a search ever went over either, `plan` would stop with an error and give no route.
 
 **Only tested,** all on synthesized music or made-up marks:
 - That a small difference means that bars sound alike, with the exceptions counted above, and that a tune
   has any jumps at all.
 - That what's heard hardly depends on the sample rate, a constant offset or rumble, and that a damaged
   sample only affects the bars around it.
-- That `plan` finds a route where one exists through the jumps that `jumps` lists, given a tolerance of
-  an eighth of a second, and that `nearest` can be had, and is the nearest or within an eighth of a
-  second of the wish. These are compared with every possible length, on small tunes with uneven beats.
-- That the route is the smoothest, where beats last whole quarters of a second. With other beats a
-  smoother route may exist. On the two bands, with a tolerance of one or two seconds, no route is twice
-  as rough as one that a much finer search finds.
+- That `plan` finds a route where one exists through the jumps that `jumps_for` lists and within most
+  splices, given a tolerance of an eighth of a second, and that `nearest` is the nearest or within an
+  eighth of a second of the wish. These are compared with every possible length, on small tunes with
+  uneven beats. With most plays, they have the exceptions counted above.
+- That `nearest` can be had with the same settings, whatever they are.
+- That limits which the usual route keeps don't change it, that an approved splice counts as perfect, that
+  repeated entries and their order make no difference, and which entry and flaw a bad setting names.
+- That the route is the smoothest, where beats last whole quarters of a second and neither plays nor
+  splices are limited. With other beats a smoother route may exist. On the two bands, with a tolerance of
+  one or two seconds, no route is twice as rough as one that a much finer search finds.
 - That `plan` ends and doesn't panic, that a crossfade stays between its two samples, and the Rust caller.
