@@ -57,6 +57,7 @@ on 200 small tunes, **1 of 2,000** wishes that could be met was refused. Asked f
 give, 2 of those tunes named a length short of their longest. The search's budget was set on those
 tunes, and on 800 others the counts were 2 of 8,000, and 5. Most misses were of the very longest route
 with four plays. Expect more on a tune of full length, where there's no full search to compare with.
+`sh slow/misses.sh` repeats the count.
 
 ## Call it
 

@@ -130,14 +130,24 @@ fn misses(seed: u64) -> (usize, usize) {
     (missed, usize::from(nearest != longest))
 }
 
-/// README.md gives these counts.
+/// Adds up the misses of many tunes, on four threads.
+fn all_misses(seeds: std::ops::Range<u64>) -> (usize, usize) {
+    let quarter = |skip| seeds.clone().skip(skip).step_by(4).map(misses).collect::<Vec<_>>();
+    std::thread::scope(|scope| {
+        let parts = [0, 1, 2, 3].map(|skip| scope.spawn(move || quarter(skip)));
+        let counts = parts.into_iter().flat_map(|part| part.join().unwrap());
+        counts.fold((0, 0), |sum, count| (sum.0 + count.0, sum.1 + count.1))
+    })
+}
+
 #[test]
-fn of_2_000_wishes_that_can_be_met_few_are_missed() {
-    let counts: Vec<(usize, usize)> = std::thread::scope(|scope| {
-        let quarter =
-            |first| scope.spawn(move || (first..first + 50).map(misses).collect::<Vec<_>>());
-        [0, 50, 100, 150].map(quarter).into_iter().flat_map(|part| part.join().unwrap()).collect()
-    });
-    let total = counts.iter().fold((0, 0), |sum, count| (sum.0 + count.0, sum.1 + count.1));
-    assert_eq!(total, (1, 2));
+fn of_600_wishes_that_can_be_met_one_is_missed() {
+    assert_eq!(all_misses(0..60), (1, 1));
+}
+
+#[test]
+#[ignore = "takes two minutes, so slow/misses.sh runs it"]
+fn the_counts_in_the_readme_are_right() {
+    assert_eq!(all_misses(0..200), (1, 2));
+    assert_eq!(all_misses(1_000..1_800), (2, 5));
 }
