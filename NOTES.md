@@ -8,7 +8,7 @@ None.
    That holds whatever the teacher approves, as do rules 2 and 3.
 2. Every phrase is whole: once it has begun, it lasts as many beats as it does in the recording.
 3. The longer tune opens and ends exactly as the recording does.
-4. Outside the short crossfades, every sample is an exact copy of a sample of the recording.
+4. Outside the crossfades, every sample is an exact copy of a sample of the recording.
 5. A jump only joins bars that sound alike. Their measured difference is never over the player's limit,
    unless the teacher approved that very splice.
 6. Nobody is handed a tune whose length is further from their wish than they allowed.
@@ -18,6 +18,8 @@ None.
    but rarely.
 8. The nearest length that a refusal names can be had, by asking for it with the same settings.
 9. No route ever breaks a limit or a ban that the teacher set.
+10. The crossfades' length never changes the route, or how long the longer tune lasts.
+11. A crossfade is never longer than the teacher asked, and is over when the beat falls.
 
 ## Other rules
 - The opening is everything up to the end of the first phrase, and the ending is everything from the
@@ -44,7 +46,11 @@ None.
 - Of routes that reach a beat in the same quarter of a second, the planner follows only the smoothest,
   so a smoother route may exist. If that leaves none within the tolerance, it searches again,
   and follows the earliest and the latest as well.
-- A crossfade is linear and ends as the beat falls. It's no longer than the beat before either end.
+- A crossfade is linear. Unless a length is asked for, it's no longer than the beat before either end.
+- A crossfade that's asked for is shortened just enough that it begins no earlier than the end of the
+  opening (rule 3) or the splice before, and needs no sound from before the recording's first frame.
+- The command rounds each `--crossfade` to a frame and takes the shortest, and only that one has to be
+  within a second. Every one has to be a time that isn't negative.
 - Nothing below 20 Hz or above 10 kHz is heard, and whatever is 50 dB below a typical beat is silence.
 - `render` tells another recording from the right one only by its size.
 - The command writes to whatever output is named, even its own input.
