@@ -74,7 +74,7 @@ spec fn closes(piece: Piece, grid: Grid) -> Bool {
     and piece.fade == 0
 }
 
-// A crossfade is as long as it may be, which is no longer than the beat before either end.
+// The usual crossfade is as long as it may be, which is no longer than the beat before either end.
 pub spec fn fade_for(jump: Jump, grid: Grid, longest: Int) -> Int {
   if not grid.spares_both_ends(jump.from, jump.to) { return 0 }
 
@@ -116,6 +116,17 @@ pub fn Route.new(grid: Grid, channels: Channels, jumps: [Jump], longest_fade: Si
 
 // The length of the beat before this one.
 fn lead_in(grid: Grid, beat: Size) -> Size { grid.beats[beat] - grid.beats[beat - 1] }
+
+// Makes every crossfade last `frames`, or as near to that as there's room for.
+pub fn Route.set_crossfades(edit self, frames: Size) {
+  for k in 0..@jumps.size {
+    // A crossfade may take up a whole piece, but none of the opening.
+    opening = if k == 0 { @grid.beats[@grid.phrase_end(0)] } else { 0 }
+    playing = @pieces[k].frames - opening
+    leading_up = @pieces[k + 1].source
+    @pieces[k].fade = min(frames, min(playing, leading_up))
+  }
+}
 
 // The length of the longer tune.
 export fn Route.frames(self) -> Size {

@@ -33,6 +33,31 @@ test "a fade is no longer than the beat before either end of its jump" {
   expect through([each((5, 3), (3, 5))]).pieces[0].fade == 3
 }
 
+fn fades(jumps: [(Size, Size)], asked: Size) -> List<Size> {
+  var route = through(jumps)
+  route.set_crossfades(asked)
+  route.pieces.map(piece => piece.fade)
+}
+
+test "a fade that's asked for may be a plain cut, or span several beats" {
+  asked = each(0, 1, 23)
+  expect fades([(7, 3), (7, 5)], asked) == [asked, asked, 0]
+  expect fades([], asked) == [0]
+}
+
+test "a fade that's asked for needs no sound from before the recording" {
+  expect fades([(7, 1)], each(15, 16, 99)) == [15, 0]
+}
+
+test "a fade that's asked for doesn't begin before the splice before it" {
+  expect fades([(7, 5), (6, 4)], each(10, 11, 99))[1] == 10
+}
+
+test "a fade that's asked for leaves the opening alone, unless that's being heard again" {
+  expect fades([(4, 6)], each(13, 14, 99)) == [13, 0]
+  expect fades([(3, 1), (4, 6)], 99) == [3, 23, 0]
+}
+
 test "a route says how often its most-played beat is played" {
   expect through([]).most_plays() == 1
   expect through([(4, 6)]).most_plays() == 1
@@ -68,11 +93,21 @@ test "a fade between equal sounds changes nothing, however loud they are" {
 }
 
 // Plays the marks one frame at a time, without the route's pieces.
-fn plain_render(jumps: [(Size, Size)], samples: [F32], channels: Int) -> List<F32> {
+fn plain_render(jumps: [(Size, Size)], asked: u8?, samples: [F32], channels: Int) -> List<F32> {
   beats = small_grid().beats
   var output = List<F32>(), frame = 0
   for (from, to) in jumps {
-    fade = min(4, min(beats[from] - beats[from - 1], beats[to] - beats[to - 1]))
+    var fade = min(4, min(beats[from] - beats[from - 1], beats[to] - beats[to - 1]))
+    if asked is some(frames) {
+      // It gives up a frame at a time, until it's clear of the splice before, the start of the
+      // recording and the opening.
+      fade = frames
+      falls_at = output.size / channels + beats[from] - frame
+      while beats[from] - fade < frame or beats[to] - fade < 0 or falls_at - fade < beats[2] {
+        fade -= 1
+      }
+    }
+
     while frame < beats[from] {
       left = beats[from] - frame
       for channel in 0..channels {
@@ -102,13 +137,18 @@ test "any route, in blocks of any size, matches a plain player" (
   wishes: List<(Beat, Beat)>,
   channels: Few,
   block: u8,
+  asked: u8,
 ) {
-  var jumps: List<(Size, Size)> = [(3, 1)]
+  var jumps: List<(Size, Size)> = each([(3, 1)], [])
   for (from, to) in wishes {
-    if small_grid().allows(from, to) and jumps[jumps.size - 1].1 < from { jumps.push((from, to)) }
+    landed = jumps.last().map(jump => jump.1) else 0
+    if small_grid().allows(from, to) and landed < from { jumps.push((from, to)) }
   }
 
-  route = through(jumps, channels)
+  var route = through(jumps, channels)
+  crossfade: u8? = each(none, asked)
+  if crossfade is some(frames) { route.set_crossfades(frames) }
+
   samples = ramp(80 * channels)
   var output = List<F32>()
   loop {
@@ -119,7 +159,7 @@ test "any route, in blocks of any size, matches a plain player" (
     output.extend(buffer[..written])
   }
 
-  expected = plain_render(jumps, samples, channels)
+  expected = plain_render(jumps, crossfade, samples, channels)
   expect output == render_all(route, samples)
   expect output.size == expected.size
   for at, sample in output { expect (sample - expected[at]).abs() < 0.001 }
