@@ -11,7 +11,7 @@ import ./src/route { Channels, Jump, Route }
 import ./src/settings { BadSetting, Splice }
 import ./src/sound { SampleRate, Sound }
 
-// Crossfades last a fiftieth of a second, or less if a beat is shorter than that.
+// Unless a wish sets them, crossfades last a fiftieth of a second, or less if a beat is shorter.
 const fades_per_second = 50
 
 // A sample, at this position, is infinite or not a number.
@@ -50,6 +50,9 @@ pub data Wish {
   bans: List<Splice> = [],
   // Each may be taken however unlike its bars are, unless a ban names its very two beats.
   approvals: List<Splice> = [],
+  // How many frames each crossfade lasts, where there's room. It's at most a second, and 0 is a
+  // plain cut.
+  crossfade: Size? = none,
 }
 
 // What's known about a recording. It doesn't keep the samples.
@@ -119,6 +122,7 @@ export fn Tune.jumps(self, max_difference: Difference) -> List<Jump> {
 // Says that none of a wish's settings is bad.
 spec fn Tune.accepts(self, wish: Wish) -> Bool {
   (if wish.most_plays is some(most) { most >= 1 })
+    and (if wish.crossfade is some(asked) { asked <= @rate })
     and (every ban in wish.bans { settings.is_good_ban(ban, @grid) })
     and every approval in wish.approvals { settings.is_good_approval(approval, @grid) }
 }
@@ -161,6 +165,10 @@ export fn Tune.jumps_for(self, wish: Wish) -> List<Jump> fails BadSetting {
   }
 
   if wish.most_plays == 0 { fail BadSetting.no_plays }
+  if wish.crossfade is some(frames) and frames > @rate {
+    fail BadSetting.long_crossfade(frames, @rate)
+  }
+
   settings.offer(@jumps(wish.max_difference), @grid, @sounds, wish.bans, wish.approvals)
 }
 
@@ -198,13 +206,13 @@ export fn Tune.plan(self, wish: Wish) -> Route fails OutOfReach | BadSetting {
     every beat in 0..@grid.beats.size { result.plays_of(beat) <= most }
   }
 
-  // **Short crossfades.**
-  claim if succeeds {
+  // **Short crossfades,** unless the teacher asked for others.
+  claim if succeeds and wish.crossfade is none {
     every piece in result.pieces { piece.fade * 50 <= @rate }
   }
 
   // No crossfade is shorter than it has to be.
-  claim if succeeds {
+  claim if succeeds and wish.crossfade is none {
     every k, jump in result.jumps {
       result.pieces[k].fade == route.fade_for(jump, @grid, @rate / 50)
     }
@@ -231,6 +239,9 @@ export fn Tune.plan(self, wish: Wish) -> Route fails OutOfReach | BadSetting {
   }
 
   if not wish.is_met_by(planned) { fail OutOfReach { nearest: planned.frames() } }
+
+  // This comes last, so that it has no say in the route.
+  if wish.crossfade is some(frames) { planned.set_crossfades(frames) }
   planned
 }
 

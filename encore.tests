@@ -277,3 +277,81 @@ test "entries may be repeated or reordered, and limits that a route keeps don't 
   tight = Wish { ..free, most_plays: usual.most_plays(), most_splices: usual.jumps.size }
   expect tune.plan(tight).jumps == usual.jumps
 }
+
+// 48 seconds at 1,000 frames a second, with a beat every half second, in six phrases of 16 beats.
+// The samples step from 0 to 1 halfway.
+fn step() -> Take {
+  samples = List.filled_by(48_000, at => F32(at / 24_000))
+  Take { samples, beats: List.filled_by(96, beat => beat * 500) }
+}
+
+test "a crossfade that's asked for goes over two beats in even steps, from any starting frame" {
+  Take { samples, beats } = step()
+  tune = Tune.analyze(samples, 1, 1_000, beats, [0, 16, 32, 48, 64, 80])
+  planned = tune.plan(Wish { frames: 88_000, tolerance: 0, most_splices: 1, crossfade: 999 })
+  expect planned.jumps.map(jump => (jump.from, jump.to)) == [(84, 4)]
+
+  output = render(planned, samples)
+  heard = [41_000, 41_001, 41_500, 41_999, 42_000].map(frame => output[frame])
+  expect heard == [1.0, 0.999, 0.5, 0.001, 0.0]
+
+  var rest = List.filled(46_500, F32.nan())
+  expect planned.render(samples, 41_500, edit rest) == rest.size
+  expect rest == output[41_500..]
+}
+
+// Plans by one approved splice, with crossfades of a second, on 4.8 seconds of noise in six phrases
+// of eight beats. Returns each jump's two beats, and its crossfade.
+fn quick_route(frames: Size, from: Size, to: Size) -> List<(Size, Size, Size)> {
+  var rng = random.new(1)
+  samples = List.filled_by(4_800, _ => F32(rng.float() - 0.5))
+  beats: List<Size> = List.filled_by(48, beat => beat * 100)
+  tune = Tune.analyze(samples, 1, 1_000, beats, [0, 8, 16, 24, 32, 40])
+
+  wish = Wish { frames, tolerance: 0, max_difference: 0.0, approvals: [Splice { from, to }] }
+  planned = tune.plan(Wish { ..wish, crossfade: 1_000 })
+  jumps = planned.jumps
+  List.filled_by(jumps.size, k => (jumps[k].from, jumps[k].to, planned.pieces[k].fade))
+}
+
+test "a crossfade is shortened where there's too little sound before the landing beat" {
+  expect quick_route(8_000, 36, 4) == [(36, 4, 400)]
+}
+
+test "a crossfade is shortened where the splice before came too recently" {
+  expect quick_route(6_400, 32, 24) == [(32, 24, 1_000), (32, 24, 800)]
+}
+
+test "a crossfade is shortened where it would reach into the opening" {
+  expect quick_route(3_200, 12, 28) == [(12, 28, 400)]
+}
+
+test "a crossfade of over a second is a bad setting, even for a wish that the recording meets" {
+  wish = Wish { ..seconds(48, 1), crossfade: 101 }
+  expect plain().plan(wish) fails BadSetting.long_crossfade(101, 100)
+  expect plain().jumps_for(wish) fails BadSetting.long_crossfade(101, 100)
+  expect plain().plan(Wish { ..wish, crossfade: 100 }) succeeds
+}
+
+test "whatever the settings, a crossfade changes only what's heard just before each splice" (
+  seed: u32,
+  length: u8,
+) {
+  (tune, samples, drawn) = drawn_wish(seed)
+  crossfade = Int(length) % 41
+  expect tune.jumps_for(Wish { ..drawn, crossfade }) == tune.jumps_for(drawn)
+  expect reach(tune, Wish { ..drawn, crossfade }) == reach(tune, drawn)
+
+  wish = Wish { ..drawn, frames: reach(tune, drawn) }
+  (cut, faded) = (tune.plan(wish), tune.plan(Wish { ..wish, crossfade }))
+  expect faded.jumps == cut.jumps and faded.most_plays() == cut.most_plays()
+
+  (sharp, soft) = (render(cut, samples), render(faded, samples))
+  opening = tune.grid.beats[tune.grid.phrase_starts[1]]
+  expect soft.size == sharp.size and soft[..opening] == samples[..opening]
+  for at in 0..soft.size {
+    if soft[at] != sharp[at] {
+      expect cut.pieces.any(piece => 0 < piece.start - at <= crossfade)
+    }
+  }
+}

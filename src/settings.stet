@@ -11,7 +11,12 @@ pub data Splice { from: Size, to: Size }
 Splice is Ordered
 
 // Which of a wish's settings is wrong, and why.
-pub type BadSetting = no_plays | ban(Splice, Flaw) | approval(Splice, Flaw)
+pub type BadSetting =
+  | no_plays
+  | ban(Splice, Flaw)
+  | approval(Splice, Flaw)
+  // The frames that were asked for, and the frames in a second.
+  | long_crossfade(Size, Size)
 
 pub BadSetting is Shown {
   fn text(self) -> Text {
@@ -19,6 +24,8 @@ pub BadSetting is Shown {
       :no_plays => "most plays is 0, but the opening and ending have to be played"
       :ban(splice, flaw) => "the ban on {splice.from} to {splice.to} {flaw}"
       :approval(splice, flaw) => "the approval of {splice.from} to {splice.to} {flaw}"
+      :long_crossfade(frames, most) =>
+        "the crossfade is {frames} frames, but may be at most a second, which is {most}"
     }
   }
 }
