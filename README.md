@@ -2,8 +2,9 @@
 
 Makes a tune last as long as a dance exercise. Your Rust player passes the samples, the beats and the
 phrase starts. encore compares harmony and tone color beat by beat, finds bars that sound alike at the
-same tempo, plans a route near the length you want, and renders it into your buffer with 20 ms
-crossfades. It can shorten a tune too. Marking the beats and playing the sound stay with you.
+same tempo, plans a route near the length you want, and renders it into your buffer with crossfades of
+20 ms, or as long as you choose. It can shorten a tune too. Marking the beats and playing the sound stay
+with you.
 
 ## Try it
 
@@ -44,9 +45,16 @@ in any combination:
 | `--ban 508:60` | `bans` | Rules out the jump that's found from the first beat's phrase to the second's, on whichever beat. The other direction stays. |
 | `--approve 528:16` | `approvals` | Allows this splice however unlike its bars measure, and counts it as perfect in choosing a route. Only a ban on the very same beats removes it. |
 | `--max-difference 0.25` | `max_difference` | How unlike the bars at any other splice may be. It's 0.35 unless you set it. |
+| `--crossfade 0.5` | `crossfade`, in frames | How many seconds each crossfade lasts, to the nearest frame, from 0 for a plain cut up to 1. It's 20 ms unless you set it. |
 
 Beats count from 0. Give as many bans and approvals as you like. If you give a limit twice, the stricter
-holds. To find splices that are worth approving, raise `--max-difference` and listen.
+holds, and of two crossfades the shorter. To find splices that are worth approving, raise
+`--max-difference` and listen.
+
+A longer crossfade softens a splice through a held note or between unlike bars, and never changes the
+route. It may span several beats, and is over when the new beat falls. It's only shortened where the
+recording has too little sound before that beat, or where it would reach back past the splice before or
+into the opening. `route.list_pieces()` gives each one's real length.
 
 If the length is out of reach, the command names the nearest, which you can ask for with the same
 options. A bad setting, such as an approval that would break the count, is explained, and nothing is

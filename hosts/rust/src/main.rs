@@ -12,7 +12,8 @@ options:
   --most-splices N     make no more than N splices
   --ban FROM:TO        rule out the splice from one beat's phrase to the other's (may be repeated)
   --approve FROM:TO    allow this splice, however unlike its bars are (may be repeated)
-  --max-difference D   how unlike the bars at a splice may be (0.35 unless it's given)";
+  --max-difference D   how unlike the bars at a splice may be (0.35 unless it's given)
+  --crossfade SECONDS  how long each crossfade lasts, from 0 to 1 (0.02 unless it's given)";
 
 fn main() -> ExitCode {
     let arguments: Vec<String> = std::env::args().skip(1).collect();
@@ -44,7 +45,7 @@ fn stretch(
     out: &str,
     options: &[&str],
 ) -> Result<(), Box<dyn Error>> {
-    let settings = settings_in(options)?;
+    let (settings, crossfades) = settings_in(options)?;
     let wav = fs::read(wav).map_err(|error| format!("{wav}: {error}"))?;
     let marks = fs::read_to_string(marks).map_err(|error| format!("{marks}: {error}"))?;
     let recording = files::read(&wav, &marks)?;
@@ -52,7 +53,9 @@ fn stretch(
 
     let rate = recording.rate;
     let (frames, tolerance) = (frames_in(length, rate)?, frames_in(tolerance, rate)?);
-    let wish = Wish { frames, tolerance, ..settings };
+    let crossfades = crossfades.iter().map(|seconds| frames_in(seconds, rate));
+    let crossfade = crossfades.collect::<Result<Vec<_>, _>>()?.into_iter().min();
+    let wish = Wish { frames, tolerance, crossfade, ..settings };
     // Planning takes longer for a longer wish, so first see that a WAV file could hold it.
     files::wav_header(&recording, wish.frames)?;
     let route = match tune.plan(&wish) {
@@ -78,10 +81,12 @@ fn stretch(
 }
 
 /// Returns a wish with the options' settings, and no length yet. If a limit is given twice the
-/// stricter one holds, so that neither is broken.
-fn settings_in(options: &[&str]) -> Result<Wish, String> {
+/// stricter one holds, so that neither is broken. The crossfades come back beside it, in seconds,
+/// since it takes the recording's rate to count their frames.
+fn settings_in<'a>(options: &[&'a str]) -> Result<(Wish, Vec<&'a str>), String> {
     let mut wish = Wish::with_defaults(0, 0);
     let (mut plays, mut splices, mut differences) = (Vec::new(), Vec::new(), Vec::new());
+    let mut crossfades = Vec::new();
     for option in options.chunks(2) {
         let &[name, value] = option else { return Err(USAGE.into()) };
         let unusable = || format!("{value:?} isn't a usable value for {name}");
@@ -94,6 +99,7 @@ fn settings_in(options: &[&str]) -> Result<Wish, String> {
                 let limit = value.parse().ok().filter(|limit| *limit >= 0.0);
                 differences.push(limit.ok_or_else(unusable)?);
             }
+            "--crossfade" => crossfades.push(value),
             _ => return Err(USAGE.into()),
         }
     }
@@ -101,7 +107,7 @@ fn settings_in(options: &[&str]) -> Result<Wish, String> {
     wish.most_plays = plays.into_iter().min();
     wish.most_splices = splices.into_iter().min();
     wish.max_difference = differences.into_iter().reduce(f32::min).unwrap_or(wish.max_difference);
-    Ok(wish)
+    Ok((wish, crossfades))
 }
 
 fn splice_in(text: &str) -> Option<Splice> {

@@ -2,7 +2,8 @@
 
 use practice::files;
 use std::path::{Path, PathBuf};
-use std::{fs, process::Command};
+use std::{fs, io::Write, process::Command};
+use stet_encore::Wish;
 
 /// Returns what the command printed, or its complaint if it failed.
 fn run(folder: &Path, line: &str) -> Result<String, String> {
@@ -89,6 +90,34 @@ fn options_shape_the_route() {
 }
 
 #[test]
+fn a_crossfade_changes_the_sound_and_not_what_is_printed() {
+    let folder = demo_folder("crossfade");
+    let read = |name| fs::read(folder.join(name)).unwrap();
+    let stretch = |rest: &str| run(&folder, &format!("stretch a.wav a.marks 480 6 {rest}"));
+    let marks = String::from_utf8(read("a.marks")).unwrap();
+    let recording = files::read(&read("a.wav"), &marks).unwrap();
+    let tune = recording.analyze().unwrap();
+    let usual = stretch("b.wav").unwrap();
+
+    for (options, frames) in [
+        ("--crossfade 0.5", 22_050),
+        ("--crossfade 1 --crossfade 0.5", 22_050),
+        ("--crossfade 0.49999 --crossfade 1.5", 22_050),
+        ("--crossfade 1.00001", 44_100),
+        ("--crossfade 0", 0),
+    ] {
+        assert_eq!(stretch(&format!("b.wav {options}")).unwrap(), usual);
+
+        let wish = Wish::with_defaults(480 * 44_100, 6 * 44_100);
+        let route = tune.plan(&Wish { crossfade: Some(frames), ..wish }).unwrap();
+        let mut expected = files::wav_header(&recording, 21_042_571).unwrap();
+        recording.play(&route, |buffer| expected.write_all(&files::wav_data(buffer))).unwrap();
+        assert!(read("b.wav") == expected, "{options}");
+    }
+    fs::remove_dir_all(folder).unwrap();
+}
+
+#[test]
 fn a_bad_setting_is_explained_and_nothing_is_written() {
     let folder = demo_folder("bad");
     for (options, why) in [
@@ -102,6 +131,11 @@ fn a_bad_setting_is_explained_and_nothing_is_written() {
         ("--ban 508", "\"508\" isn't a usable value for --ban"),
         ("--most-splices -1", "\"-1\" isn't a usable value for --most-splices"),
         ("--max-difference NaN", "\"NaN\" isn't a usable value for --max-difference"),
+        ("--crossfade 1.5", "the crossfade is 66150 frames, but may be at most a second"),
+        ("--crossfade 1.00002", "the crossfade is 44101 frames, but may be at most a second"),
+        ("--crossfade -1", "\"-1\" isn't a usable time in seconds"),
+        ("--crossfade soft", "\"soft\" isn't a usable time in seconds"),
+        ("--crossfade 0.5 --crossfade NaN", "\"NaN\" isn't a usable time in seconds"),
         ("--most-plays", "usage: "),
         ("--most-play 3", "usage: "),
     ] {
