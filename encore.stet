@@ -218,13 +218,15 @@ export fn Tune.plan(self, wish: Wish) -> Route fails OutOfReach | BadSetting {
     }
   }
 
+  // **The teacher's crossfades** are never longer than was asked, or shorter than they have to be.
+  claim if succeeds and wish.crossfade is some(asked) {
+    (every piece in result.pieces { piece.fade <= asked }) and every k in 0..result.jumps.size {
+      result.pieces[k].fade == asked or result.is_hemmed_in(k)
+    }
+  }
+
   jumps = @jumps_for(wish)
-
-  // To the planner an approved splice is perfect. The route reports it as it was measured.
-  judged = jumps.map(jump => {
-    if settings.is_named(jump, wish.approvals) { Jump { ..jump, difference: 0.0 } } else { jump }
-  })
-
+  judged = as_judged(jumps, wish.approvals)
   chosen = planner.choose_jumps(@grid, judged, @rate, wish.frames, wish.tolerance)
   prove planner.added_by(chosen, @grid, jumps) == planner.added_by(chosen, @grid, judged)
   var planned = @route_by(chosen, jumps)
@@ -243,6 +245,40 @@ export fn Tune.plan(self, wish: Wish) -> Route fails OutOfReach | BadSetting {
   // This comes last, so that it has no say in the route.
   if wish.crossfade is some(frames) { planned.set_crossfades(frames) }
   planned
+}
+
+// **The crossfades' length never changes the route,** how long the longer tune lasts, or the
+// nearest length that a refusal names.
+pub proof fn crossfade_keeps_the_route(tune: Tune, wish: Wish, crossfade: Size) {
+  require wish.crossfade is none, crossfade <= tune.rate
+
+  spec softened = Wish { ..wish, crossfade }
+
+  claim if tune.plan(wish) returns usual { tune.plan(softened).goes_as(usual) }
+  claim if tune.plan(wish) fails OutOfReach { nearest } {
+    tune.plan(softened) fails OutOfReach { nearest: other } and other == nearest
+  }
+
+  if tune.accepts(wish) {
+    prove identical(tune.jumps_for(softened), tune.jumps_for(wish))
+    prove identical(
+      as_judged(tune.jumps_for(softened), wish.approvals),
+      as_judged(tune.jumps_for(wish), wish.approvals),
+    )
+  }
+
+  if tune.plan(wish) returns a and tune.plan(softened) returns b {
+    prove a.grid == b.grid
+    prove identical(a.jumps, b.jumps)
+    route.jumps_settle_the_route(b, a)
+  }
+}
+
+// To the planner an approved splice is perfect. The route reports it as it was measured.
+fn as_judged(jumps: [Jump], approvals: [Splice]) -> List<Jump> {
+  jumps.map(jump => {
+    if settings.is_named(jump, approvals) { Jump { ..jump, difference: 0.0 } } else { jump }
+  })
 }
 
 fn Tune.route_by(self, chosen: [Size], jumps: [Jump]) -> Route {

@@ -117,8 +117,50 @@ pub fn Route.new(grid: Grid, channels: Channels, jumps: [Jump], longest_fade: Si
 // The length of the beat before this one.
 fn lead_in(grid: Grid, beat: Size) -> Size { grid.beats[beat] - grid.beats[beat - 1] }
 
+// Says that crossfade k couldn't begin any sooner. It begins at the splice before, or where the
+// opening ends, or it fades in from the recording's very first frame.
+pub spec fn Route.is_hemmed_in(self, k: Int) -> Bool {
+  if not (0 <= k < @jumps.size) { return false }
+
+  begins = @pieces[k + 1].start - @pieces[k].fade
+  begins == @pieces[k].start
+    or begins == @grid.opening_end()
+    or @pieces[k].fade == @grid.beats[@jumps[k].to]
+}
+
+// Says that two routes differ in nothing but their crossfades.
+pub spec fn Route.goes_as(self, other: Route) -> Bool {
+  @grid == other.grid
+    and @channels == other.channels
+    and identical(@jumps, other.jumps)
+    and @frames() == other.frames()
+    and every k, piece in @pieces { piece == Piece { ..other.pieces[k], fade: piece.fade } }
+}
+
+// The same jumps through the same recording always cut it into the same pieces.
+pub proof fn jumps_settle_the_route(one: Route, other: Route) {
+  require one.grid == other.grid, one.channels == other.channels, identical(one.jumps, other.jumps)
+  claim one.goes_as(other)
+
+  prove every k in 0..one.pieces.size { one.pieces[k].start == other.pieces[k].start } by {
+    jumps_settle_the_start(one, other, k)
+  }
+}
+
+proof fn jumps_settle_the_start(one: Route, other: Route, k: Int) {
+  require one.grid == other.grid, identical(one.jumps, other.jumps), 0 <= k < one.pieces.size
+  claim one.pieces[k].start == other.pieces[k].start
+
+  if k > 0 { jumps_settle_the_start(one, other, k - 1) }
+}
+
 // Makes every crossfade last `frames`, or as near to that as there's room for.
 pub fn Route.set_crossfades(edit self, frames: Size) {
+  claim @goes_as(old self)
+  claim every beat in 0..@grid.beats.size { @plays_of(beat) == (old self).plays_of(beat) }
+  claim every piece in @pieces { piece.fade <= frames }
+  claim every k in 0..@jumps.size { @pieces[k].fade == frames or @is_hemmed_in(k) }
+
   for k in 0..@jumps.size {
     // A crossfade may take up a whole piece, but none of the opening.
     opening = if k == 0 { @grid.beats[@grid.phrase_end(0)] } else { 0 }
