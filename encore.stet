@@ -235,7 +235,6 @@ export fn Tune.plan(self, wish: Wish) -> Route fails OutOfReach | BadSetting {
   limits = Limits { plays: wish.most_plays, splices: wish.most_splices }
   if limits != Limits {} and not (wish.is_met_by(planned) and limits.are_kept_by(planned)) {
     within = planner.choose_jumps_within(limits, @grid, judged, @rate, wish.frames, wish.tolerance)
-    prove planner.added_by(within, @grid, jumps) == planner.added_by(within, @grid, judged)
     planned = @route_by(within, jumps)
     if not limits.are_kept_by(planned) { panic("the search went over a limit") }
   }

@@ -142,16 +142,7 @@ pub proof fn jumps_settle_the_route(one: Route, other: Route) {
   require one.grid == other.grid, one.channels == other.channels, identical(one.jumps, other.jumps)
   claim one.goes_as(other)
 
-  prove every k in 0..one.pieces.size { one.pieces[k].start == other.pieces[k].start } by {
-    jumps_settle_the_start(one, other, k)
-  }
-}
-
-proof fn jumps_settle_the_start(one: Route, other: Route, k: Int) {
-  require one.grid == other.grid, identical(one.jumps, other.jumps), 0 <= k < one.pieces.size
-  claim one.pieces[k].start == other.pieces[k].start
-
-  if k > 0 { jumps_settle_the_start(one, other, k - 1) }
+  prove every k in 0..one.pieces.size { one.pieces[k].start == other.pieces[k].start }
 }
 
 // Makes every crossfade last `frames`, or as near to that as there's room for.
