@@ -163,10 +163,17 @@ For every route that `plan` returns:
   bit for bit at the two ends of the longer tune.
 - Outside the crossfades, every rendered sample is a bit-for-bit copy of the one that the route names,
   whatever the buffer's size or starting frame.
-- Each jump has a crossfade of 20 ms, or of the beat before either end if that's shorter. It goes in even
-  steps from what was playing to what leads up to the new beat, and ends as that beat falls.
+- Unless you set `crossfade`, each jump has one of 20 ms, or of the beat before either end if that's
+  shorter. If you set it, none is longer than you asked. One is only shorter if it begins right at the
+  splice before or at the end of the opening, or fades in from the recording's first frame.
+- Each crossfade lasts as long as its piece says. It goes in even steps from what was playing to what
+  leads up to the new beat, and ends as that beat falls.
 - `render` writes every frame that it counts, and leaves the rest of the buffer alone. If the recording's
   samples are within ±1, so are all those that it writes.
+
+With any `crossfade` of up to a second, `plan` gives the same jumps, the same length and the same pieces,
+apart from their crossfades, as it does without one. If the wish is out of reach, it names the same
+nearest length.
 
 `analyze` refuses no recording that has whole frames, finite samples, and at least one phrase, with marks
 in order and in range. `plan` and `jumps_for` refuse every bad setting, and call no good one bad. With
