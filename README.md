@@ -143,29 +143,32 @@ chords. Nobody has yet listened to the result, or tried the default limit on rea
 
 ## What's proved
 
-The proofs go by the marks that you gave, and assume that memory doesn't run out.
+The proofs go by the marks that you gave, and assume that memory doesn't run out. It's up to you to pass
+`render` the samples that you analyzed, since it only checks how many there are.
 
 For every jump that `jumps` or `jumps_for` lists, or that a route takes, whatever was approved:
 - It lands at the same position within a phrase that it left. Unless that's the first beat, the two
   phrases are equally long.
-- Its difference is the one that was measured between its own two bars, and isn't over your limit
-  unless you approved that very splice. What that measure hears is only tested.
+- Its difference is reported as it was measured, and isn't over your limit unless you approved that very
+  splice. The measuring is only tested, both which bars it compares and what it hears in them.
 
 If two different phrases can be joined within your limit, `jumps` lists a jump between them with the
 least difference. `jumps_for` lists no jump that's banned, and every found or approved one that isn't.
 
 For every route that `plan` returns:
 - It takes no jump that's banned.
-- `most_plays` is the number of times that its most-played beat is played.
-- The sound is cut exactly on the jumps' beats, and at least eight beats and a quarter of a second are
-  played from one jump to the next.
+- `route.most_plays()` is the number of times that its most-played beat is played.
+- The sound is cut exactly on the jumps' beats. Jumps are at least eight beats apart, and at least a
+  quarter of a second, though a long crossfade may fill all of that time.
 - Everything up to the end of the first phrase, and everything from the start of the last, is rendered
   bit for bit at the two ends of the longer tune.
 - Outside the crossfades, every rendered sample is a bit-for-bit copy of the one that the route names,
   whatever the buffer's size or starting frame.
-- Unless you set `crossfade`, each jump has one of 20 ms, or of the beat before either end if that's
-  shorter. If you set it, none is longer than you asked. One is only shorter if it begins right at the
-  splice before or at the end of the opening, or fades in from the recording's first frame.
+- If you don't set `crossfade`, each crossfade lasts 20 ms. If the beat before either end of the jump is
+  shorter than that, it lasts as long as the shorter of those two beats.
+- If you do set it, no crossfade is longer than you asked. One is only shorter if it has no more room: it
+  begins right at the splice before or at the end of the opening, or fades in from the recording's first
+  frame.
 - Each crossfade lasts as long as its piece says. It goes in even steps from what was playing to what
   leads up to the new beat, and ends as that beat falls.
 - `render` writes every frame that it counts, and leaves the rest of the buffer alone. If the recording's
@@ -175,11 +178,17 @@ With any `crossfade` of up to a second, `plan` gives the same jumps, the same le
 apart from their crossfades, as it does without one. If the wish is out of reach, it names the same
 nearest length.
 
-`analyze` refuses no recording that has whole frames, finite samples, and at least one phrase, with marks
-in order and in range. `plan` and `jumps_for` refuse every bad setting, and call no good one bad. With
-good settings, `plan` never refuses a wish that the recording itself meets, and a refusal never names a
-length that's further from the wish than the recording's. `analyze`, `jumps` and `render` never panic on
-arguments that they accept. `render` doesn't allocate, and a call that it refuses writes nothing.
+On refusing and failing:
+- `analyze` refuses no recording that has whole frames, finite samples, and at least one phrase, with marks
+  in order and in range.
+- `plan` and `jumps_for` refuse these as bad settings, and no others: 0 plays, a crossfade of over a
+  second, a ban or approval that names one beat twice or a beat in no phrase, and an approval that would
+  break the count, a phrase, the opening or the ending, or that lacks a bar to compare on each side.
+- With good settings, `plan` never refuses a wish that the recording itself meets, and a refusal never
+  names a length that's further from the wish than the recording's. That it finds any other route is only
+  tested.
+- `analyze`, `jumps` and `render` never panic on arguments that they accept.
+- A call that `render` refuses writes nothing. In a crate from `stet release`, `render` never allocates.
 
 **Checked on every call:** the route's length is within your tolerance, and it keeps most plays and most
 splices. If a search ever went over either, `plan` would stop with an error and give no route.
