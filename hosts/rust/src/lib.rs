@@ -23,6 +23,11 @@ impl Recording {
         Tune::analyze(&self.samples, channels, self.rate, &self.beats, &self.phrase_starts)
     }
 
+    /// Marks every eighth beat, from beat 0, as the start of a phrase.
+    pub fn in_eights(self) -> Recording {
+        Recording { phrase_starts: (0..self.beats.len()).step_by(8).collect(), ..self }
+    }
+
     /// Hands the route's sound to `output` a buffer at a time, as an audio callback would.
     pub fn play(
         &self,
