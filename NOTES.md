@@ -14,8 +14,8 @@ None.
 6. Nobody is handed a tune whose length is further from their wish than they allowed.
 7. With a tolerance of an eighth of a second or more, a wish is only refused if no route through the
    offered jumps meets it, within its most splices. No route is nearer than the length that a refusal
-   names, unless that's within an eighth of a second already. With most plays, a route may be missed,
-   but rarely.
+   names, unless that's within an eighth of a second already. With most plays, all this holds for
+   plain routes, as README.md defines them, and others may be missed.
 8. The nearest length that a refusal names can be had, by asking for it with the same settings.
 9. No route ever breaks a limit or a ban that the teacher set.
 10. The crossfades' length never changes the route, or how long the longer tune lasts.

@@ -1,18 +1,12 @@
 //! Counts the routes that a limit on plays makes the planner miss, against a full search.
 
+mod common;
+
+use common::Dice;
 use std::collections::{BTreeSet, HashSet};
 use stet_encore::{stet, Jump, Splice, Tune, TunePlanFailure, Wish};
 
 const SECOND: usize = 100;
-
-struct Dice(u64);
-
-impl Dice {
-    fn below(&mut self, limit: usize) -> usize {
-        self.0 = self.0.wrapping_mul(6_364_136_223_846_793_005).wrapping_add(1);
-        (self.0 >> 33) as usize % limit
-    }
-}
 
 struct Small {
     tune: Tune,
