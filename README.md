@@ -60,12 +60,13 @@ If the length is out of reach, the command names the nearest, which you can ask 
 options. A bad setting, such as an approval that would break the count, is explained, and nothing is
 written.
 
-With `--most-plays`, trying every route would be too slow, so one may be missed. Against a full search
-on 200 small tunes, **1 of 2,000** wishes that could be met was refused. Asked for more than they can
-give, 2 of those tunes named a length short of their longest. The search's budget was set on those
-tunes, and on 800 others the counts were 2 of 8,000, and 5. Most misses were of the very longest route
-with four plays. Expect more on a tune of full length, where there's no full search to compare with.
-`sh slow/misses.sh` repeats the count.
+With `--most-plays`, trying every route would be too slow. No *plain* route is missed: one in which each
+splice goes back far enough to be taken twice running, and no two different splices repeat the same beat.
+Other routes may be missed. Against a full search on 200 small tunes, **1 of 2,000** wishes that could be
+met was refused. Asked for more than they can give, 2 of those tunes named a length short of their
+longest. The search's budget was set on those tunes, and on 800 others the counts were 1 of 8,000, and 3.
+Expect more on a tune of full length, where there's no full search to compare with. `sh slow/misses.sh`
+repeats the count.
 
 ## Call it
 
@@ -201,7 +202,8 @@ splices. If a search ever went over either, `plan` would stop with an error and 
 - That `plan` finds a route where one exists through the jumps that `jumps_for` lists and within most
   splices, given a tolerance of an eighth of a second, and that `nearest` is the nearest or within an
   eighth of a second of the wish. These are compared with every possible length, on small tunes with
-  uneven beats. With most plays, they have the exceptions counted above.
+  uneven beats. With most plays, they only hold for plain routes, which are also tried on tunes of full
+  length.
 - That `nearest` can be had with the same settings, whatever they are.
 - That limits which the usual route keeps don't change it, that an approved splice counts as perfect, that
   repeated entries and their order make no difference, and which entry and flaw a bad setting names.

@@ -11,7 +11,7 @@
 // So it ends within half a tick of the wish, or else as near as any route does. It follows the
 // smoothest way too, or it would take any number of jumps to gain a few frames.
 
-part planner_facts, planner_limits
+part planner_facts, planner_limits, planner_plain
 
 import ./grid { Grid }
 import ./route { Jump, Route }

@@ -275,3 +275,61 @@ test "a way that can't play on to the end may still jump over what it has used u
   jumps = [jump(10, 28), jump(36, 14), jump(26, 40)]
   expect choose_jumps_within(Limits { plays: 1 }, steady(), jumps, rate, 760, 0) == [0, 1, 2]
 }
+
+// The length of every plain route within the limits.
+fn every_plain_length(plays: Size, splices: Int, grid: Grid, jumps: [Jump]) -> List<Int> {
+  var routes: List<(Int, Int, Int)> = [(0, grid.frames, 0)]
+  for next in jumps.filter(back => may_follow(grid, back, back)).sorted_by(back => back.to) {
+    added = grid.beats[next.from] - grid.beats[next.to]
+    for (repeated_up_to, length, used) in copy routes {
+      if repeated_up_to > next.to { continue }
+      for times in 1..plays {
+        if used + times <= splices {
+          routes.push((next.from, length + times * added, used + times))
+        }
+      }
+    }
+  }
+
+  routes.map(found => found.1)
+}
+
+// On tunes this small the first search misses nothing, so the plain one is called by itself.
+fn plain_length(limits: Limits, grid: Grid, jumps: [Jump], wanted: Size, longest: Int) -> Int {
+  goal = Goal { wanted, tolerance: 0, rate: 100 }
+  taken = search_plain(limits, grid, jumps, goal, 25, longest).taken.map(at => jumps[at])
+  grid.frames + taken.sum(next => grid.beats[next.from] - grid.beats[next.to])
+}
+
+test "no plain route is nearer, unless the miss is within an eighth of a second" (seed: u32) {
+  (grid, _) = loose_tune(seed)
+  var rng = random.new(u64(seed) + 1)
+  jumps = List.filled_by(14, _ => {
+    to = rng.below(40)
+    jump(min(to + 7 + rng.below(4), 47), to, F32(0.35 * rng.float()))
+  })
+
+  plays = 1 + rng.below(6)
+  limits = Limits { plays, splices: if rng.below(2) == 0 { rng.below(12) } else { none } }
+  lengths = every_plain_length(plays, limits.splices else 99, grid, jumps)
+  for _ in 0..10 {
+    wanted = rng.below((plays + 1) * grid.frames)
+    least = lengths.map(length => (length - wanted).abs()).min() else panic("no lengths")
+
+    length = plain_length(limits, grid, jumps, wanted, wanted + max(least, 12))
+    expect lengths.has(length) and (length - wanted).abs() <= max(least, 12)
+    expect plain_length(limits, grid, jumps, length, length) == length
+  }
+}
+
+test "of two plain routes that are as long, the smoother is chosen if it keeps the limits" {
+  jumps = [jump(16, 8), jump(32, 16, 0.3)]
+  goal = Goal { wanted: 1_280, tolerance: 0, rate }
+  (limits, taken): (Limits, List<Size>) = each(
+    (Limits { plays: 3 }, [0, 0]),
+    (Limits { plays: 2 }, [1]),
+    (Limits { plays: 3, splices: 1 }, [1]),
+  )
+
+  expect search_plain(limits, steady(), jumps, goal, 10, 1_280).taken == taken
+}

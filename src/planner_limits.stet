@@ -6,7 +6,7 @@
 //
 // That isn't so with a limit on plays, where a way's future depends on all that it has played.
 // There are too many such pasts to follow, so the search follows as many more as a budget allows,
-// and may miss a route.
+// and may miss a route. So a search for plain routes follows it, which misses none of those.
 //
 // That's many more ways, so they only stop at the beats where a jump leaves or lands.
 
@@ -34,8 +34,7 @@ pub fn Limits.are_kept_by(self, planned: Route) -> Bool {
     and if @plays is some(most) { planned.most_plays() <= most } else { true }
 }
 
-// The same as `choose_jumps`, for routes that keep the limits. Here too the goal only decides when
-// to stop, so a length that was found for one wish is found again when it's asked for.
+// The same as `choose_jumps`, for routes that keep the limits.
 pub fn choose_jumps_within(
   limits: Limits,
   grid: Grid,
@@ -50,6 +49,19 @@ pub fn choose_jumps_within(
 
   goal = Goal { wanted, tolerance, rate }
   tick = Int(rate).ceil_div(ticks_per_second)
+
+  first = search_within(limits, grid, jumps, goal, tick)
+  if first.rank.excess == 0 or limits.plays is none { return first.taken }
+
+  plain = search_plain(limits, grid, jumps, goal, tick, wanted + tolerance + first.rank.excess)
+  if plain.rank.excess < first.rank.excess { plain.taken } else { first.taken }
+}
+
+// Here too the goal only decides when to stop, so a length that was found for one wish is found
+// again when it's asked for.
+fn search_within(limits: Limits, grid: Grid, jumps: [Jump], goal: Goal, tick: Size) -> Found {
+  claim is_ranked(result.taken, result.rank, goal, grid, jumps, tick)
+
   exits = exits_by_beat(grid, jumps, tick)
   stops = stops_of(jumps)
 
@@ -133,7 +145,7 @@ pub fn choose_jumps_within(
     budget += budget_per_tick
   }
 
-  retrace(trail, last_step)
+  Found { taken: retrace(trail, last_step), rank: best }
 }
 
 // The first beat, and each one where a jump leaves or lands, in order.

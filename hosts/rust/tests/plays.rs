@@ -143,5 +143,5 @@ fn of_600_wishes_that_can_be_met_one_is_missed() {
 #[ignore = "takes two minutes, so slow/misses.sh runs it"]
 fn the_counts_in_the_readme_are_right() {
     assert_eq!(all_misses(0..200), (1, 2));
-    assert_eq!(all_misses(1_000..1_800), (2, 5));
+    assert_eq!(all_misses(1_000..1_800), (1, 3));
 }

@@ -1,0 +1,144 @@
+// The search for a plain route, which misses none however few plays are allowed.
+//
+// In a plain route, each jump goes back far enough to be taken twice running, and no two different
+// jumps repeat the same beat. So each may be taken until its own beats have had all their plays,
+// whatever the others do, and nothing has to be counted.
+//
+// The search goes backward through the tune, and puts repeats in front of the routes that it has.
+// Of those that add the same number of ticks, it keeps the shortest, the longest and the smoothest,
+// and a route only gives way to one with no more splices. So any route that it drops lies between
+// two that it keeps, less than a tick apart.
+
+part of planner
+
+// Leaves out routes of over `longest` frames, which makes no difference to the shorter ones.
+fn search_plain(
+  limits: Limits,
+  grid: Grid,
+  jumps: [Jump],
+  goal: Goal,
+  tick: Size,
+  longest: Int,
+) -> Found {
+  claim is_ranked(result.taken, result.rank, goal, grid, jumps, tick)
+
+  // `later` has the routes that repeat nothing before this beat. The others wait at the first beat
+  // that they repeat.
+  var later = Plains { tick }, earlier = List.filled(grid.beats.size, Plains { tick })
+  later.add(Plain { extra: Extra { frames: 0, cost: 0.0, splices: 0 }, first: none })
+
+  for beat, leaving in reverse exits_by_beat(grid, jumps, tick) {
+    later.merge(replace(edit earlier[beat], Plains { tick }))
+    for exit in leaving {
+      if not (exit.settled is some(settled) and settled <= beat) { continue }
+
+      // Splices aren't counted unless they're limited, so that fewer routes are kept.
+      once = Extra {
+        frames: grid.beats[beat] - exit.landing,
+        cost: exit.cost,
+        splices: Int(limits.splices is not none),
+      }
+
+      edit waiting = earlier[jumps[exit.jump].to]
+      waiting.add_repeats(exit.jump, once, later, limits, (longest - grid.frames) / tick)
+    }
+  }
+
+  var best = goal.rank(grid.frames, 0.0), first: Frozen<Repeat>? = none
+  for row in later.rows {
+    for plain in row {
+      rank = goal.rank(grid.frames + plain.extra.frames, plain.extra.cost)
+      if rank.beats(best) { (best, first) = (rank, plain.first) }
+    }
+  }
+
+  Found { taken: spell_out(first), rank: best }
+}
+
+// A plain route, by what it adds to the tune and the first of its repeats.
+data Plain { extra: Extra, first: Frozen<Repeat>? }
+
+data Extra { frames: Size, cost: F64, splices: Size }
+
+// A jump that's taken several times running, and the repeat that follows it.
+data Repeat { jump: Size, times: Size, next: Frozen<Repeat>? }
+
+fn Extra.plus(self, more: Extra) -> Extra {
+  Extra { frames: @frames + more.frames, cost: @cost + more.cost, splices: @splices + more.splices }
+}
+
+fn spell_out(first: Frozen<Repeat>?) -> List<Size> {
+  var taken = List<Size>(), due = first
+  while due is some(repeat) {
+    taken.grow_by(repeat.times, repeat.jump)
+    due = repeat.next
+  }
+
+  taken
+}
+
+// Plain routes, in a row for each number of ticks that they add.
+type Plains { tick: Size, rows: List<List<Plain>> = [] }
+
+// Adds the routes that take a jump once or more, and then go on as one of the `later` ones does.
+fn Plains.add_repeats(
+  edit self,
+  jump: Size,
+  once: Extra,
+  later: Plains,
+  limits: Limits,
+  last_row: Int,
+) {
+  for row in later.rows {
+    for rest in row {
+      var extra = rest.extra
+      for times in 1..(limits.plays else Int.max_value()) {
+        extra = extra.plus(once)
+        if extra.frames / @tick > last_row or not limits.allow_splices(extra.splices) { break }
+
+        // Routes that outdo this one without the jump can still take it as often as this one could.
+        if later.outdoes(extra) { break }
+        if @outdoes(extra) { continue }
+        @add(Plain { extra, first: Frozen.of(Repeat { jump, times, next: rest.first }) })
+      }
+    }
+  }
+}
+
+fn Plains.merge(edit self, take others: Plains) {
+  for row in take others.rows {
+    for plain in take row {
+      if not @outdoes(plain.extra) { @add(plain) }
+    }
+  }
+}
+
+// Adds a route, and drops those that it leaves outdone.
+fn Plains.add(edit self, take plain: Plain) {
+  ticks = plain.extra.frames / @tick
+  while @rows.size <= ticks { @rows.push([]) }
+  edit row = @rows[ticks]
+  row.push(plain)
+  for at in reverse 0..row.size - 1 {
+    last = row.size - 1
+    row.swap(at, last)
+    if is_outdone(row[last].extra, row[..last]) { _ = row.pop() }
+  }
+}
+
+fn Plains.outdoes(self, extra: Extra) -> Bool {
+  @rows.get(extra.frames / @tick) is some(row) and is_outdone(extra, row)
+}
+
+// Says that of the rivals with no more splices, one is as short, one as long and one as smooth.
+fn is_outdone(extra: Extra, rivals: [Plain]) -> Bool {
+  var as_short = false, as_long = false, as_smooth = false
+  for Plain { extra: rival, .. } in rivals {
+    is_fair = rival.splices <= extra.splices
+    as_short |= is_fair & (rival.frames <= extra.frames)
+    as_long |= is_fair & (rival.frames >= extra.frames)
+    as_smooth |= is_fair & (rival.cost <= extra.cost)
+  }
+
+  as_short and as_long and as_smooth
+}
