@@ -14,12 +14,18 @@ impl Dice {
     }
 }
 
+pub fn length_or_nearest(tune: &Tune, wish: &Wish) -> Result<usize, usize> {
+    match tune.plan(wish) {
+        Ok(route) => Ok(route.frames().unwrap()),
+        Err(stet::Error::Failed(TunePlanFailure::OutOfReach(out))) => Err(out.nearest),
+        Err(other) => panic!("{other} for {wish:?}"),
+    }
+}
+
 /// Returns the route's length, or else the nearest, once it has been had with the same settings.
 pub fn plan(tune: &Tune, wish: &Wish) -> Result<usize, usize> {
-    let nearest = match tune.plan(wish) {
-        Err(stet::Error::Failed(TunePlanFailure::OutOfReach(out))) => out.nearest,
-        other => return Ok(other.unwrap().frames().unwrap()),
-    };
-    tune.plan(&Wish { frames: nearest, tolerance: 0, ..wish.clone() }).unwrap();
-    Err(nearest)
+    length_or_nearest(tune, wish).inspect_err(|&nearest| {
+        let again = Wish { frames: nearest, tolerance: 0, ..wish.clone() };
+        assert_eq!(length_or_nearest(tune, &again), Ok(nearest));
+    })
 }
