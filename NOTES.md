@@ -20,6 +20,8 @@ None.
 9. No route ever breaks a limit or a ban that the teacher set.
 10. The crossfades' length never changes the route, or how long the longer tune lasts.
 11. A crossfade is never longer than the teacher asked, and is over when the beat falls.
+12. On the demo marked in eight-counts, any wish of up to fifteen minutes is answered within ten seconds
+    and 1 GB, whatever its limits on plays, splices and difference.
 
 ## Other rules
 - The opening is everything up to the end of the first phrase, and the ending is everything from the

@@ -3,7 +3,7 @@
 
 mod common;
 
-use common::{length_or_nearest, SECOND};
+use common::{length_or_nearest, Dice, SECOND};
 use practice::band;
 use std::sync::{LazyLock, Mutex, PoisonError};
 use std::time::{Duration, Instant};
@@ -35,5 +35,41 @@ fn wishes_for_more_than_the_plays_allow_are_refused_quickly() {
         let nearest = plan(&wish).unwrap_err();
         assert!(tenths.contains(&(nearest * 10 / SECOND)), "{nearest}");
         assert_eq!(plan(&Wish { frames: nearest, tolerance: 0, ..wish }), Ok(nearest));
+    }
+}
+
+/// With no tolerance, every search runs to its end. Five plays fall just short of fifteen minutes,
+/// which is when the search for plain routes has the most to do.
+#[test]
+fn fifteen_minutes_are_answered_quickly_whatever_the_plays() {
+    for (most_plays, most_splices, max_difference) in [
+        (1, None, f32::INFINITY),
+        (5, Some(1_000), f32::INFINITY),
+        (1_000, Some(4), 2.0),
+        (1_000, None, 2.0),
+        (7, Some(20), 0.45),
+    ] {
+        let limited =
+            Wish { most_plays: Some(most_plays), most_splices, ..wish(900, max_difference) };
+        _ = plan(&Wish { tolerance: 0, ..limited });
+    }
+}
+
+#[test]
+#[ignore = "takes minutes, so slow/speed.sh runs it"]
+fn drawn_wishes_of_up_to_fifteen_minutes_are_answered_quickly() {
+    let mut dice = Dice(1);
+    for _ in 0..100 {
+        let mut limit = |few| [None, Some(1_000), Some(1 + dice.below(few))][dice.below(4).min(2)];
+        let wish = Wish {
+            most_plays: limit(8),
+            most_splices: limit(20),
+            max_difference: [0.35, 0.45, 0.6, 1.0, 2.0, f32::INFINITY][dice.below(6)],
+            tolerance: [0, SECOND.div_ceil(8), 6 * SECOND][dice.below(3)],
+            ..Wish::with_defaults(900 * SECOND - dice.below(30).pow(2) * SECOND, 0)
+        };
+        if let Err(nearest) = plan(&wish) {
+            assert_eq!(plan(&Wish { frames: nearest, tolerance: 0, ..wish }), Ok(nearest));
+        }
     }
 }
