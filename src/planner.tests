@@ -295,9 +295,9 @@ fn every_plain_length(plays: Size, splices: Int, grid: Grid, jumps: [Jump]) -> L
 }
 
 // On tunes this small the first search misses nothing, so the plain one is called by itself.
-fn plain_length(limits: Limits, grid: Grid, jumps: [Jump], wanted: Size, longest: Int) -> Int {
+fn plain_length(limits: Limits, grid: Grid, jumps: [Jump], wanted: Size, miss: Int) -> Int {
   goal = Goal { wanted, tolerance: 0, rate: 100 }
-  taken = search_plain(limits, grid, jumps, goal, 25, longest).taken.map(at => jumps[at])
+  taken = search_plain(limits, grid, jumps, goal, 25, miss).taken.map(at => jumps[at])
   grid.frames + taken.sum(next => grid.beats[next.from] - grid.beats[next.to])
 }
 
@@ -316,9 +316,9 @@ test "no plain route is nearer, unless the miss is within an eighth of a second"
     wanted = rng.below((plays + 1) * grid.frames)
     least = lengths.map(length => (length - wanted).abs()).min() else panic("no lengths")
 
-    length = plain_length(limits, grid, jumps, wanted, wanted + max(least, 12))
+    length = plain_length(limits, grid, jumps, wanted, max(least, 12))
     expect lengths.has(length) and (length - wanted).abs() <= max(least, 12)
-    expect plain_length(limits, grid, jumps, length, length) == length
+    expect plain_length(limits, grid, jumps, length, 0) == length
   }
 }
 
@@ -331,5 +331,44 @@ test "of two plain routes that are as long, the smoother is chosen if it keeps t
     (Limits { plays: 3, splices: 1 }, [1]),
   )
 
-  expect search_plain(limits, steady(), jumps, goal, 10, 1_280).taken == taken
+  expect search_plain(limits, steady(), jumps, goal, 10, 0).taken == taken
+}
+
+// A tune in 24 eight-counts with loose beats, and a jump from each to each other one.
+fn dense_tune(seed: u32) -> (Grid, List<Jump>) {
+  var rng = random.new(u64(seed)), beats = List<Size>(), end = 0, jumps = List<Jump>()
+  for _ in 0..24 * 8 {
+    beats.push(end)
+    end += 5 + rng.below(2)
+  }
+
+  for left in 0..24 {
+    for reached in 0..24 {
+      position = rng.below(8)
+      if left == reached { continue }
+      jumps.push(jump(8 * left + position, 8 * reached + position, F32(rng.float())))
+    }
+  }
+
+  (Grid.new(end, beats, [0]), jumps)
+}
+
+test "a single splice may be any of very many jumps" {
+  (grid, jumps) = dense_tune(1)
+  for only in jumps.filter(ahead => ahead.from < ahead.to).first_items(40) {
+    length = grid.frames + grid.beats[only.from] - grid.beats[only.to]
+    expect planned_within(Limits { plays: 1, splices: 1 }, grid, jumps, length, 0) == length
+  }
+}
+
+test "with more jumps than the shortlist holds, no plain route is nearer, and the nearest can be had" {
+  (grid, jumps) = dense_tune(each(1, 2))
+  expect jumps.size > shortlisted
+  lengths = every_plain_length(2, 2, grid, jumps)
+  for wanted in grid.frames..2 * grid.frames by 97 {
+    least = lengths.map(length => (length - wanted).abs()).min() else panic("no lengths")
+    length = planned_within(Limits { plays: 2, splices: 2 }, grid, jumps, wanted, 0)
+    expect (length - wanted).abs() <= max(least, 12)
+    expect planned_within(Limits { plays: 2, splices: 2 }, grid, jumps, length, 0) == length
+  }
 }

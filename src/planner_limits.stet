@@ -8,7 +8,8 @@
 // There are too many such pasts to follow, so the search follows as many more as a budget allows,
 // and may miss a route. So a search for plain routes follows it, which misses none of those.
 //
-// That's many more ways, so they only stop at the beats where a jump leaves or lands.
+// That's many more ways, so they only stop at the beats where a jump leaves or lands. And if there
+// are very many jumps, it only tries a shortlist of them.
 
 part of planner
 
@@ -22,6 +23,9 @@ const budget_per_tick = 250
 
 // The walks that reach one stop in one tick may use up one part in this many of what's left.
 const budget_parts = 512
+
+// About how many jumps are on the shortlist. The work for each tick grows with this.
+const shortlisted = 300
 
 pub data Limits { plays: Size? = none, splices: Size? = none }
 
@@ -50,31 +54,74 @@ pub fn choose_jumps_within(
   goal = Goal { wanted, tolerance, rate }
   tick = Int(rate).ceil_div(ticks_per_second)
 
-  first = search_within(limits, grid, jumps, goal, tick)
-  if first.rank.excess == 0 or limits.plays is none { return first.taken }
+  listed = shortlist(limits, grid, jumps)
+  (first, flanks) = search_within(limits, grid, listed.map(at => jumps[at]), goal, tick)
+  taken = first.taken.map(at => listed[at])
+  if first.rank.excess == 0 or limits.plays is none { return taken }
 
-  plain = search_plain(limits, grid, jumps, goal, tick, wanted + tolerance + first.rank.excess)
-  if plain.rank.excess < first.rank.excess { plain.taken } else { first.taken }
+  // Routes on both sides, less than a tick apart, are near enough. One near route wouldn't do,
+  // since the wish may be for a length that the second search named. Such a length is never flanked
+  // so closely, or one of the two would have been named in its place.
+  if flanks.above - tick < flanks.below { return taken }
+
+  plain = search_plain(limits, grid, jumps, goal, tick, tolerance + first.rank.excess)
+  if plain.rank.excess < first.rank.excess { plain.taken } else { taken }
+}
+
+// The positions of the jumps that the first search tries. Each is the smoothest of some that add
+// about as much, and the longest in each direction stay, so much the same lengths are within reach.
+fn shortlist(limits: Limits, grid: Grid, jumps: [Jump]) -> List<Size> {
+  claim every at in result { at < jumps.size }
+
+  var all: List<Size> = List.filled_by(jumps.size, at => at)
+
+  // With a single splice, each jump is only tried once.
+  if jumps.size <= shortlisted or limits.plays is none or not limits.allow_splices(2) { return all }
+
+  all.sort_by(at => frames_back(jumps[at], grid))
+  var listed: List<Size> = [all[0], all[all.size - 1]]
+  for part in 0..shortlisted {
+    alike = all[part * all.size / shortlisted..(part + 1) * all.size / shortlisted]
+    listed.push_unique(alike.min_by(at => jumps[at].difference) else panic("an empty part"))
+  }
+
+  listed
+}
+
+fn frames_back(jump: Jump, grid: Grid) -> Int { grid.beats[jump.from] - grid.beats[jump.to] }
+
+// The nearest lengths that were found on each side of the wanted one.
+data Flanks { below: Int = Int.min_value(), above: Int = Int.max_value() }
+
+fn Flanks.note(edit self, length: Int, wanted: Size) {
+  if length < wanted { @below = max(@below, length) } else { @above = min(@above, length) }
 }
 
 // Here too the goal only decides when to stop, so a length that was found for one wish is found
 // again when it's asked for.
-fn search_within(limits: Limits, grid: Grid, jumps: [Jump], goal: Goal, tick: Size) -> Found {
-  claim is_ranked(result.taken, result.rank, goal, grid, jumps, tick)
+fn search_within(
+  limits: Limits,
+  grid: Grid,
+  jumps: [Jump],
+  goal: Goal,
+  tick: Size,
+) -> (Found, Flanks) {
+  claim is_ranked(result.0.taken, result.0.rank, goal, grid, jumps, tick)
 
   exits = exits_by_beat(grid, jumps, tick)
   stops = stops_of(jumps)
 
   var waiting = Waiting { stops: stops.size, tick }, trail = List<Step>()
   var best = goal.rank(grid.frames, 0.0), last_step: Step? = none
-  var budget = first_budget
+  var flanks = Flanks {}, budget = first_budget
   waiting.add(0, Walk {
     way: Way { time: grid.beats[stops[0]], cost: 0.0, step: none },
     splices: 0,
     tally: limits.plays.map(most => Tally { most, plays: List.filled(stops.size, 0) }),
   })
 
-  while not waiting.rows.is_empty() and not goal.is_over(waiting.first_tick * tick, best) {
+  // It goes on for a tick more than the goal needs, so as to see both flanks.
+  while not waiting.rows.is_empty() and not goal.is_over((waiting.first_tick - 1) * tick, best) {
     invariant is_trail(trail)
     invariant waiting.is_sound(stops, trail, grid, jumps, tick)
     invariant if last_step is some(last) { is_linked(last, trail) }
@@ -117,8 +164,12 @@ fn search_within(limits: Limits, grid: Grid, jumps: [Jump], goal: Goal, tick: Si
           prove is_playable(step.taken, grid, jumps, tick)
           prove added_by(step.taken, grid, jumps) == way.time - exit.landing
           cost = way.cost + exit.cost
-          rank = goal.rank(way.time + grid.frames - exit.landing, cost)
-          if not is_blocked(tally) and rank.beats(best) { (best, last_step) = (rank, step) }
+          length = way.time + grid.frames - exit.landing
+          if not is_blocked(tally) {
+            flanks.note(length, goal.wanted)
+            rank = goal.rank(length, cost)
+            if rank.beats(best) { (best, last_step) = (rank, step) }
+          }
 
           next = stop_from(exit.settled else continue, stops)
           if next == stops.size or not play(edit tally, landing, next) { continue }
@@ -145,7 +196,7 @@ fn search_within(limits: Limits, grid: Grid, jumps: [Jump], goal: Goal, tick: Si
     budget += budget_per_tick
   }
 
-  Found { taken: retrace(trail, last_step), rank: best }
+  (Found { taken: retrace(trail, last_step), rank: best }, flanks)
 }
 
 // The first beat, and each one where a jump leaves or lands, in order.
@@ -171,13 +222,15 @@ data Tally {
   plays: List<u32>,
   // Walks that took the same jumps in another order have played the same beats, and share this.
   hash: u64 = 0,
+  // Nothing from this stop on has had all its plays.
+  free_from: Size = 0,
   // Playing straight on to the end would go over the limit.
   is_blocked: Bool = false,
 }
 
 fn Tally.jump(edit self, from: Size, to: Size) {
   @hash = @hash +% hash_of(from) -% hash_of(to)
-  @is_blocked = @plays[to..].any(count => count >= @most)
+  @is_blocked = to < @free_from
 }
 
 fn hash_of(stop: Size) -> u64 {
@@ -188,9 +241,10 @@ fn hash_of(stop: Size) -> u64 {
 // Counts the beats from one stop up to another, and says whether that was within the limit.
 fn play(edit tally: Tally?, from: Size, to: Size) -> Bool {
   edit counts = tally else return true
-  for edit count in counts.plays[from..to] {
-    if count >= counts.most { return false }
-    count += 1
+  for stop in from..to {
+    if counts.plays[stop] >= counts.most { return false }
+    counts.plays[stop] += 1
+    if counts.plays[stop] == counts.most { counts.free_from = max(counts.free_from, stop + 1) }
   }
 
   true

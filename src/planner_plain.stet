@@ -11,16 +11,20 @@
 
 part of planner
 
-// Leaves out routes of over `longest` frames, which makes no difference to the shorter ones.
+// It skips routes that are sure to miss by more than `miss` frames. Those never outdo the others,
+// so a length that was found for one wish is found again when it's asked for.
 fn search_plain(
   limits: Limits,
   grid: Grid,
   jumps: [Jump],
   goal: Goal,
   tick: Size,
-  longest: Int,
+  miss: Int,
 ) -> Found {
   claim is_ranked(result.taken, result.rank, goal, grid, jumps, tick)
+
+  needed = (goal.wanted - miss - grid.frames) / tick
+  last_row = (goal.wanted + miss - grid.frames) / tick
 
   // `later` has the routes that repeat nothing before this beat. The others wait at the first beat
   // that they repeat.
@@ -29,6 +33,7 @@ fn search_plain(
 
   for beat, leaving in reverse exits_by_beat(grid, jumps, tick) {
     later.merge(replace(edit earlier[beat], Plains { tick }))
+    first_row = first_row_at(beat, needed, limits, grid, tick)
     for exit in leaving {
       if not (exit.settled is some(settled) and settled <= beat) { continue }
 
@@ -40,7 +45,7 @@ fn search_plain(
       }
 
       edit waiting = earlier[jumps[exit.jump].to]
-      waiting.add_repeats(exit.jump, once, later, limits, (longest - grid.frames) / tick)
+      waiting.add_repeats(exit.jump, once, later, limits, first_row, last_row)
     }
   }
 
@@ -53,6 +58,14 @@ fn search_plain(
   }
 
   Found { taken: spell_out(first), rank: best }
+}
+
+// The first row from which repeats before this beat could lead to the `needed` one. Each of them
+// may gain a row by rounding.
+fn first_row_at(beat: Size, needed: Int, limits: Limits, grid: Grid, tick: Size) -> Size {
+  plays = limits.plays else return 0
+  frames = (plays - 1).checked_mul(grid.beats[beat]) else return 0
+  max(max(needed - beat / settling_beats, 0) - frames / tick, 0)
 }
 
 // A plain route, by what it adds to the tune and the first of its repeats.
@@ -87,10 +100,11 @@ fn Plains.add_repeats(
   once: Extra,
   later: Plains,
   limits: Limits,
+  first_row: Int,
   last_row: Int,
 ) {
-  for row in later.rows {
-    for rest in row {
+  for row in first_row..later.rows.size {
+    for rest in later.rows[row] {
       var extra = rest.extra
       for times in 1..(limits.plays else Int.max_value()) {
         extra = extra.plus(once)
