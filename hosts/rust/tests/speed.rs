@@ -73,3 +73,10 @@ fn drawn_wishes_of_up_to_fifteen_minutes_are_answered_quickly() {
         }
     }
 }
+
+#[test]
+fn long_wishes_with_few_splices_are_answered_quickly() {
+    assert_eq!(plan(&Wish { most_splices: Some(9), ..wish(1_800, 2.0) }), Err(76_277_448));
+    assert_eq!(plan(&Wish { most_splices: Some(14), ..wish(2_700, 2.0) }), Err(114_223_873));
+    plan(&Wish { most_splices: Some(20), ..wish(3_600, 1.0) }).unwrap();
+}
