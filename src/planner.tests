@@ -372,3 +372,14 @@ test "with more jumps than the shortlist holds, no plain route is nearer, and th
     expect planned_within(Limits { plays: 2, splices: 2 }, grid, jumps, length, 0) == length
   }
 }
+
+test "with more jumps than the shortlist holds, a limit on splices misses no route" {
+  (grid, jumps) = dense_tune(each(1, 2))
+  lengths = every_length_within(2, grid, jumps)
+  for wanted in 0..3 * grid.frames by 97 {
+    least = lengths.map(length => (length - wanted).abs()).min() else panic("no lengths")
+    length = planned_within(Limits { splices: 2 }, grid, jumps, wanted, 0)
+    expect (length - wanted).abs() <= max(least, 12)
+    expect planned_within(Limits { splices: 2 }, grid, jumps, length, 0) == length
+  }
+}

@@ -80,3 +80,13 @@ fn long_wishes_with_few_splices_are_answered_quickly() {
     assert_eq!(plan(&Wish { most_splices: Some(14), ..wish(2_700, 2.0) }), Err(114_223_873));
     plan(&Wish { most_splices: Some(20), ..wish(3_600, 1.0) }).unwrap();
 }
+
+/// Five splices only just fill fifteen minutes, and a thousand rule nothing out.
+#[test]
+fn fifteen_minutes_are_answered_quickly_whatever_the_splices() {
+    for most in [2, 4, 5, 8, 1_000] {
+        let wish = Wish { most_splices: Some(most), tolerance: 0, ..wish(900, f32::INFINITY) };
+        let (Ok(length) | Err(length)) = plan(&wish);
+        assert!(most < 5 || length.abs_diff(wish.frames) <= SECOND / 8, "{length} with {most}");
+    }
+}
