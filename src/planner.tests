@@ -383,3 +383,15 @@ test "with more jumps than the shortlist holds, a limit on splices misses no rou
     expect planned_within(Limits { splices: 2 }, grid, jumps, length, 0) == length
   }
 }
+
+test "dropping the ways that have too few splices left changes no route" (seed: u32) {
+  (grid, jumps) = loose_tune(seed)
+  limits = Limits { splices: Int(seed) / 7 % 12 }
+  for step in 1..6 {
+    wanted = (step * 1_000 + Int(seed) % 1_000) * grid.frames / 1_000
+    goal = Goal { wanted, tolerance: [0, 12, 50][step % 3], rate: 100 }
+    (all, _) = search_within(limits, grid, jumps, goal, 25, wanted)
+    (hopeful, _) = search_within(limits, grid, jumps, goal, 25, goal.tolerance + all.rank.excess)
+    expect hopeful.taken == all.taken
+  }
+}

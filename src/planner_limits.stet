@@ -6,10 +6,11 @@
 //
 // That isn't so with a limit on plays, where a way's future depends on all that it has played.
 // There are too many such pasts to follow, so the search follows as many more as a budget allows,
-// and may miss a route. So a search for plain routes follows it, which misses none of those.
+// and may miss a route.
 //
 // That's many more ways, so they only stop at the beats where a jump leaves or lands. And if there
-// are very many jumps, it only tries a shortlist of them.
+// are very many jumps, it first tries only a shortlist of them. Where that isn't near enough, a
+// second search has them all. With a limit on plays, that one is the search for plain routes.
 
 part of planner
 
@@ -55,17 +56,25 @@ pub fn choose_jumps_within(
   tick = Int(rate).ceil_div(ticks_per_second)
 
   listed = shortlist(limits, grid, jumps)
-  (first, flanks) = search_within(limits, grid, listed.map(at => jumps[at]), goal, tick)
+  few = listed.map(at => jumps[at])
+  (first, flanks) =
+    search_within(limits, grid, few, goal, tick, miss_by_one_jump(limits, grid, few, wanted, tick))
   taken = first.taken.map(at => listed[at])
-  if first.rank.excess == 0 or limits.plays is none { return taken }
 
   // Routes on both sides, less than a tick apart, are near enough. One near route wouldn't do,
   // since the wish may be for a length that the second search named. Such a length is never flanked
   // so closely, or one of the two would have been named in its place.
-  if flanks.above - tick < flanks.below { return taken }
+  if first.rank.excess == 0 or flanks.above - tick < flanks.below { return taken }
+  if limits.plays is none and few.size == jumps.size { return taken }
 
-  plain = search_plain(limits, grid, jumps, goal, tick, tolerance + first.rank.excess)
-  if plain.rank.excess < first.rank.excess { plain.taken } else { taken }
+  miss = tolerance + first.rank.excess
+  second = if limits.plays is none {
+    search_within(limits, grid, jumps, goal, tick, miss).0
+  } else {
+    search_plain(limits, grid, jumps, goal, tick, miss)
+  }
+
+  if second.rank.excess < first.rank.excess { second.taken } else { taken }
 }
 
 // The positions of the jumps that the first search tries. Each is the smoothest of some that add
@@ -76,7 +85,7 @@ fn shortlist(limits: Limits, grid: Grid, jumps: [Jump]) -> List<Size> {
   var all: List<Size> = List.filled_by(jumps.size, at => at)
 
   // With a single splice, each jump is only tried once.
-  if jumps.size <= shortlisted or limits.plays is none or not limits.allow_splices(2) { return all }
+  if jumps.size <= shortlisted or not limits.allow_splices(2) { return all }
 
   all.sort_by(at => frames_back(jumps[at], grid))
   var listed: List<Size> = [all[0], all[all.size - 1]]
@@ -97,21 +106,58 @@ fn Flanks.note(edit self, length: Int, wanted: Size) {
   if length < wanted { @below = max(@below, length) } else { @above = min(@above, length) }
 }
 
-// Here too the goal only decides when to stop, so a length that was found for one wish is found
-// again when it's asked for.
+// How near the wish can be met by going round and round one repeat, if plays aren't limited.
+fn miss_by_one_jump(limits: Limits, grid: Grid, jumps: [Jump], wanted: Size, tick: Size) -> Int {
+  lacking = max(wanted - grid.frames, 0)
+  var miss = (wanted - grid.frames).abs()
+  for jump in jumps {
+    added = frames_back(jump, grid)
+    if jump.to + settling_beats > jump.from or added < tick { continue }
+
+    times = min((lacking + added / 2) / added, limits.splices else Int.max_value())
+    miss = min(miss, (grid.frames + times * added - wanted).abs())
+  }
+
+  miss
+}
+
+// The length that routes have to reach, and the most that one splice can add, in whole ticks.
+data Reach { tick: Size, needed: Int, stride: Int }
+
+// The fewest splices that it could take to get there, from a route of this many frames.
+fn Reach.splices_from(self, length: Int) -> Int { (@needed - length / @tick).ceil_div(@stride) }
+
+// Some route within the limit on splices misses by no more than `miss` frames, so a way that has
+// too few splices left to do as well is dropped. Apart from that, the goal only decides when to
+// stop. A dropped way could only have displaced others that are dropped, so a length that was found
+// for one wish is found again when it's asked for.
 fn search_within(
   limits: Limits,
   grid: Grid,
   jumps: [Jump],
   goal: Goal,
   tick: Size,
+  miss: Int,
 ) -> (Found, Flanks) {
   claim is_ranked(result.0.taken, result.0.rank, goal, grid, jumps, tick)
 
   exits = exits_by_beat(grid, jumps, tick)
   stops = stops_of(jumps)
 
-  var waiting = Waiting { stops: stops.size, tick }, trail = List<Step>()
+  var reach = Reach { tick, needed: 0, stride: 1 }, leads = List.filled(stops.size, 0)
+
+  // With a limit on plays nothing is dropped, since all the ways share one budget.
+  if limits.plays is none {
+    reach.needed = (goal.wanted - max(miss, max(goal.tolerance, tick))) / tick
+    for jump in jumps {
+      reach.stride = max(reach.stride, frames_back(jump, grid).ceil_div(tick))
+    }
+
+    // The ways that meet in a tick are then those whose lengths are in the same tick.
+    leads = stops.map(beat => (grid.frames - grid.beats[beat]) % tick)
+  }
+
+  var waiting = Waiting { leads, tick }, trail = List<Step>()
   var best = goal.rank(grid.frames, 0.0), last_step: Step? = none
   var flanks = Flanks {}, budget = first_budget
   waiting.add(0, Walk {
@@ -120,8 +166,8 @@ fn search_within(
     tally: limits.plays.map(most => Tally { most, plays: List.filled(stops.size, 0) }),
   })
 
-  // It goes on for a tick more than the goal needs, so as to see both flanks.
-  while not waiting.rows.is_empty() and not goal.is_over((waiting.first_tick - 1) * tick, best) {
+  // A row's ways may be due up to a tick early, and it takes another tick to see both flanks.
+  while not waiting.rows.is_empty() and not goal.is_over((waiting.first_tick - 2) * tick, best) {
     invariant is_trail(trail)
     invariant waiting.is_sound(stops, trail, grid, jumps, tick)
     invariant if last_step is some(last) { is_linked(last, trail) }
@@ -135,7 +181,12 @@ fn search_within(
 
       var walks = waiting.remove(stop)
       walks.retain(walk => limits.allow_splices(walk.splices + 1))
-      winnow(edit walks, budget / budget_parts)
+      if limits.plays is none {
+        drop_outdone(edit walks, walk => walk.score())
+      } else {
+        winnow(edit walks, budget / budget_parts)
+      }
+
       budget -= walks.size
 
       spec kept = walks
@@ -171,6 +222,10 @@ fn search_within(
             if rank.beats(best) { (best, last_step) = (rank, step) }
           }
 
+          if not limits.allow_splices(walk.splices + 1 + max(1, reach.splices_from(length))) {
+            continue
+          }
+
           next = stop_from(exit.settled else continue, stops)
           if next == stops.size or not play(edit tally, landing, next) { continue }
 
@@ -192,7 +247,8 @@ fn search_within(
       }
     }
 
-    waiting.advance()
+    // Where beats are very short, a jump back can lead to the same row, which is then swept again.
+    if waiting.rows[0].all(walks => walks.is_empty()) { waiting.advance() }
     budget += budget_per_tick
   }
 
@@ -215,6 +271,39 @@ fn stop_from(beat: Size, stops: [Size]) -> Size { stops.partition_point(stop => 
 
 // A way, and what it has used of the limits. It only has a tally if plays are limited.
 data Walk { way: Way, splices: Size, tally: Tally? }
+
+fn Walk.score(self) -> Score {
+  Score { frames: @way.time, cost: @way.cost, splices: @splices }
+}
+
+// What ways are compared by, where they meet in the same tick.
+data Score { frames: Size, cost: F64, splices: Size }
+
+// Says that of the rivals with no more splices, one is as short, one as long and one as smooth.
+fn is_outdone<T>(
+  score: Score,
+  rivals: [T],
+  score_of: fn(T) -> Score,
+  except: Size? = none,
+) -> Bool {
+  var as_short = false, as_long = false, as_smooth = false
+  for at, other in rivals {
+    rival = score_of(other)
+    is_fair = (rival.splices <= score.splices) & (at != except)
+    as_short |= is_fair & (rival.frames <= score.frames)
+    as_long |= is_fair & (rival.frames >= score.frames)
+    as_smooth |= is_fair & (rival.cost <= score.cost)
+  }
+
+  as_short and as_long and as_smooth
+}
+
+// The rest stay in order, so that ties never depend on what else was there.
+fn drop_outdone<T>(edit rivals: List<T>, score_of: fn(T) -> Score) {
+  for at in reverse 0..rivals.size {
+    if is_outdone(score_of(rivals[at]), rivals, score_of, except: at) { _ = rivals.remove(at) }
+  }
+}
 
 data Tally {
   most: Size,
@@ -252,8 +341,9 @@ fn play(edit tally: Tally?, from: Size, to: Size) -> Bool {
 
 fn is_blocked(tally: Tally?) -> Bool { tally is some(counts) and counts.is_blocked }
 
-// Keeps those worth following, of the walks that reach a stop in the same tick. That's each one
-// that beats all before it in some lane, and the first `width` that have played different beats.
+// With a limit on plays, keeps those worth following of the walks that reach a stop in the same
+// tick. That's each one that beats all before it in some lane, and the first `width` that have
+// played different beats.
 fn winnow(edit walks: List<Walk>, width: Int) {
   claim every walk in walks {
     any other in old walks { identical(other.way, walk.way) }
@@ -275,7 +365,8 @@ fn winnow(edit walks: List<Walk>, width: Int) {
 // The walks that are yet to be followed. There's a row for each tick from `first_tick` on, which is
 // either empty or has a list for each stop.
 type Waiting {
-  stops: Size,
+  // How many frames each stop's ticks are ahead of the playing time.
+  leads: List<Int>,
   tick: Size,
   first_tick: Size = 0,
   rows: Deque<List<List<Walk>>> = Deque(),
@@ -287,10 +378,10 @@ fn Waiting.add(edit self, stop: Size, take walk: Walk) {
       or (at == stop and identical(@way_at(row, at, place), walk.way))
   }
 
-  ticks_ahead = walk.way.time / @tick - @first_tick
+  ticks_ahead = (walk.way.time + @leads[stop]) / @tick - @first_tick
   while @rows.size <= ticks_ahead { @rows.push_back([]) }
   edit row = @rows[ticks_ahead]
-  if row.is_empty() { row = List.filled(@stops, []) }
+  if row.is_empty() { row = List.filled(@leads.size, []) }
   row[stop].push(walk)
 }
 

@@ -29,7 +29,7 @@ fn search_plain(
   // `later` has the routes that repeat nothing before this beat. The others wait at the first beat
   // that they repeat.
   var later = Plains { tick }, earlier = List.filled(grid.beats.size, Plains { tick })
-  later.add(Plain { extra: Extra { frames: 0, cost: 0.0, splices: 0 }, first: none })
+  later.add(Plain { extra: Score { frames: 0, cost: 0.0, splices: 0 }, first: none })
 
   for beat, leaving in reverse exits_by_beat(grid, jumps, tick) {
     later.merge(replace(edit earlier[beat], Plains { tick }))
@@ -38,7 +38,7 @@ fn search_plain(
       if not (exit.settled is some(settled) and settled <= beat) { continue }
 
       // Splices aren't counted unless they're limited, so that fewer routes are kept.
-      once = Extra {
+      once = Score {
         frames: grid.beats[beat] - exit.landing,
         cost: exit.cost,
         splices: Int(limits.splices is not none),
@@ -69,15 +69,13 @@ fn first_row_at(beat: Size, needed: Int, limits: Limits, grid: Grid, tick: Size)
 }
 
 // A plain route, by what it adds to the tune and the first of its repeats.
-data Plain { extra: Extra, first: Frozen<Repeat>? }
-
-data Extra { frames: Size, cost: F64, splices: Size }
+data Plain { extra: Score, first: Frozen<Repeat>? }
 
 // A jump that's taken several times running, and the repeat that follows it.
 data Repeat { jump: Size, times: Size, next: Frozen<Repeat>? }
 
-fn Extra.plus(self, more: Extra) -> Extra {
-  Extra { frames: @frames + more.frames, cost: @cost + more.cost, splices: @splices + more.splices }
+fn Score.plus(self, more: Score) -> Score {
+  Score { frames: @frames + more.frames, cost: @cost + more.cost, splices: @splices + more.splices }
 }
 
 fn spell_out(first: Frozen<Repeat>?) -> List<Size> {
@@ -97,7 +95,7 @@ type Plains { tick: Size, rows: List<List<Plain>> = [] }
 fn Plains.add_repeats(
   edit self,
   jump: Size,
-  once: Extra,
+  once: Score,
   later: Plains,
   limits: Limits,
   first_row: Int,
@@ -133,26 +131,9 @@ fn Plains.add(edit self, take plain: Plain) {
   while @rows.size <= ticks { @rows.push([]) }
   edit row = @rows[ticks]
   row.push(plain)
-  for at in reverse 0..row.size - 1 {
-    last = row.size - 1
-    row.swap(at, last)
-    if is_outdone(row[last].extra, row[..last]) { _ = row.pop() }
-  }
+  drop_outdone(edit row, rival => rival.extra)
 }
 
-fn Plains.outdoes(self, extra: Extra) -> Bool {
-  @rows.get(extra.frames / @tick) is some(row) and is_outdone(extra, row)
-}
-
-// Says that of the rivals with no more splices, one is as short, one as long and one as smooth.
-fn is_outdone(extra: Extra, rivals: [Plain]) -> Bool {
-  var as_short = false, as_long = false, as_smooth = false
-  for Plain { extra: rival, .. } in rivals {
-    is_fair = rival.splices <= extra.splices
-    as_short |= is_fair & (rival.frames <= extra.frames)
-    as_long |= is_fair & (rival.frames >= extra.frames)
-    as_smooth |= is_fair & (rival.cost <= extra.cost)
-  }
-
-  as_short and as_long and as_smooth
+fn Plains.outdoes(self, extra: Score) -> Bool {
+  @rows.get(extra.frames / @tick) is some(row) and is_outdone(extra, row, rival => rival.extra)
 }

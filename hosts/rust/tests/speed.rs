@@ -79,6 +79,9 @@ fn long_wishes_with_few_splices_are_answered_quickly() {
     assert_eq!(plan(&Wish { most_splices: Some(9), ..wish(1_800, 2.0) }), Err(76_277_448));
     assert_eq!(plan(&Wish { most_splices: Some(14), ..wish(2_700, 2.0) }), Err(114_223_873));
     plan(&Wish { most_splices: Some(20), ..wish(3_600, 1.0) }).unwrap();
+
+    // With a splice or two to spare, far fewer ways can be ruled out.
+    plan(&Wish { most_splices: Some(22), ..wish(3_600, 1.0) }).unwrap();
 }
 
 /// Five splices only just fill fifteen minutes, and a thousand rule nothing out.
