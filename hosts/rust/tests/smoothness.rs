@@ -76,3 +76,15 @@ fn no_route_in_close_harmony_is_twice_as_rough_as_a_slow_search_finds() {
         check(&band::play_close_harmony(4, seed).0);
     }
 }
+
+#[test]
+fn one_short_repeat_is_not_taken_twenty_times_where_ten_splices_would_do() {
+    for (recording, seconds, bound) in
+        [(band::play(4, 11, 0.0).0, 302, 8.52), (band::play_close_harmony(4, 6).0, 270, 7.01)]
+    {
+        let wish = Wish::with_defaults(seconds * SECOND, SECOND);
+        let taken = recording.analyze().unwrap().plan(&wish).unwrap().list_jumps().unwrap();
+        let planned: f32 = taken.iter().map(roughness).sum();
+        assert!(planned < bound, "{seconds} s: {planned}");
+    }
+}
