@@ -22,6 +22,8 @@ None.
 11. A crossfade is never longer than the teacher asked, and is over when the beat falls.
 12. On the demo marked in eight-counts, any wish of up to fifteen minutes is answered within ten seconds
     and 1 GB, whatever its limits on plays, splices and difference.
+13. With a tolerance of one or two seconds, and no limit on plays or splices, no route is twice as rough
+    as another that meets the wish. Roughness is the sum, over the splices, of 0.1 and the difference.
 
 ## Other rules
 - The opening is everything up to the end of the first phrase, and the ending is everything from the

@@ -43,7 +43,7 @@ test "beats that are far shorter than a tick can still be repeated" {
 
 // Tries every route that takes no jump after `latest` frames, and returns each one's length and
 // cost. Of those with the same last landing and the same length, it keeps the cheapest.
-fn every_route(grid: Grid, jumps: [Jump], latest: Int) -> List<(Int, F64)> {
+fn every_route(grid: Grid, jumps: [Jump], latest: Int, pause: Int = 0) -> List<(Int, F64)> {
   var cheapest = Map<(Int, Int), F64>(), due = Deque<(Int, Int, F64)>()
   due.push_back((0, grid.frames, 0.0))
   while due.pop_front() is some((earliest, frames, cost)) {
@@ -55,7 +55,8 @@ fn every_route(grid: Grid, jumps: [Jump], latest: Int) -> List<(Int, F64)> {
       if next.from < earliest or time > latest { continue }
 
       length = frames + grid.beats[next.from] - grid.beats[next.to]
-      due.push_back((next.to + 8, length, cost + 0.1 + F64(next.difference)))
+      paused = grid.beats.count(frame => frame < grid.beats[next.to] + pause)
+      due.push_back((max(next.to + 8, paused), length, cost + 0.1 + F64(next.difference)))
     }
   }
 
@@ -170,6 +171,22 @@ test "with uneven beats, no route is nearer, unless the miss is within an eighth
     length = planned_length(grid, jumps, wanted, tolerance)
     expect (length - wanted).abs() <= max(least, max(tolerance, 12))
     expect planned_length(grid, jumps, length, 0) == length
+  }
+}
+
+test "with uneven beats, no route is twice as rough as the smoothest within the tolerance" (
+  seed: u32,
+) {
+  (grid, jumps) = loose_tune(seed)
+  routes = every_route(grid, jumps, 4 * grid.frames + 100, pause: 25)
+  for step in 0..40 {
+    wanted = (step * 100 + Int(seed) % 100) * grid.frames / 1_000
+    tolerance = [12, 25, 100][step % 3]
+    near = routes.filter(((frames, _)) => (frames - wanted).abs() <= tolerance)
+    (_, least) = near.min_by(found => found.1) else continue
+
+    taken = choose_jumps(grid, jumps, 100, wanted, tolerance)
+    expect taken.sum(at => 0.1 + F64(jumps[at].difference)) < 2.0 * least + 1e-9
   }
 }
 

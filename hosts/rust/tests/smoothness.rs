@@ -46,35 +46,64 @@ fn slow_routes(recording: &Recording, jumps: &[Jump], longest: usize) -> Vec<(us
     routes
 }
 
-/// Tries every length from 200 to 500 seconds, give or take one or two.
-fn check(recording: &Recording) {
+/// Tries every length from 200 to 500 seconds, give or take one or two as `slacks` says, and
+/// returns the wishes whose routes are twice as rough as the slow search's.
+fn rough_wishes(recording: &Recording, slacks: fn(usize) -> Vec<usize>) -> Vec<String> {
     let tune = recording.analyze().unwrap();
     let jumps = tune.jumps(Wish::with_defaults(0, 0).max_difference).unwrap();
     let routes = slow_routes(recording, &jumps, 502 * SECOND);
 
-    for (seconds, slack) in (200..500).map(|seconds| (seconds, 1 + seconds % 2)) {
+    let mut rough = Vec::new();
+    for (seconds, slack) in (200..500).flat_map(|at| slacks(at).into_iter().map(move |by| (at, by)))
+    {
         let wish = Wish::with_defaults(seconds * SECOND, slack * SECOND);
         let near = routes.iter().filter(|route| route.0.abs_diff(wish.frames) <= wish.tolerance);
         let Some(least) = near.map(|route| route.1).min_by(f32::total_cmp) else { continue };
 
         let taken = tune.plan(&wish).unwrap().list_jumps().unwrap();
         let planned: f32 = taken.iter().map(roughness).sum();
-        assert!(planned < 2.0 * least, "{seconds} s: {planned} against {least}");
+        if planned >= 2.0 * least {
+            rough.push(format!("{seconds} ± {slack} s: {planned} against {least}"));
+        }
     }
+    rough
 }
 
 #[test]
 fn no_route_of_the_demo_is_twice_as_rough_as_a_slow_search_finds() {
     for seed in [1, 2] {
-        check(&band::play(4, seed, 0.0).0);
+        let rough = rough_wishes(&band::play(4, seed, 0.0).0, |seconds| vec![1 + seconds % 2]);
+        assert_eq!(rough, [""; 0]);
     }
 }
 
 #[test]
 fn no_route_in_close_harmony_is_twice_as_rough_as_a_slow_search_finds() {
     for seed in [3, 4] {
-        check(&band::play_close_harmony(4, seed).0);
+        let rough =
+            rough_wishes(&band::play_close_harmony(4, seed).0, |seconds| vec![1 + seconds % 2]);
+        assert_eq!(rough, [""; 0]);
     }
+}
+
+/// Tries both tolerances on these seeds of both bands, on four threads.
+fn all_rough_wishes(seeds: std::ops::RangeInclusive<u32>) -> Vec<String> {
+    let both_bands = |seed| {
+        let takes = [band::play(4, seed, 0.0).0, band::play_close_harmony(4, seed).0];
+        takes.map(|take| rough_wishes(&take, |_| vec![1, 2])).concat()
+    };
+    let quarter =
+        |skip| seeds.clone().skip(skip).step_by(4).flat_map(both_bands).collect::<Vec<_>>();
+    std::thread::scope(|scope| {
+        let parts = [0, 1, 2, 3].map(|skip| scope.spawn(move || quarter(skip)));
+        parts.into_iter().flat_map(|part| part.join().unwrap()).collect()
+    })
+}
+
+#[test]
+#[ignore = "takes a minute, so slow/smoothness.sh runs it"]
+fn no_route_of_seeds_1_to_12_is_twice_as_rough() {
+    assert_eq!(all_rough_wishes(1..=12), [""; 0]);
 }
 
 #[test]
