@@ -47,9 +47,11 @@ None.
 - After a jump, at least eight beats and a quarter of a second are played before the next.
 - Within the tolerance, few and smooth jumps count for more than the exact length. A tune that's near
   enough already is usually left alone.
-- Of routes that reach a beat in the same quarter of a second, the planner follows only the smoothest,
-  so a smoother route may exist. If that leaves none within the tolerance, it searches again,
-  and follows the earliest and the latest as well.
+- Of routes that reach a beat in the same quarter of a second, the planner follows only the smoothest.
+  If that leaves none within the tolerance, it searches again, and follows the earliest and the latest as
+  well. With a tolerance of an eighth of a second or more, it then looks for a route that's a third
+  smoother. So a slightly smoother route may exist, and the length of a route that it gave may be refused
+  when it's asked for with no tolerance. That never happens to a refusal's nearest length.
 - A crossfade is linear. Unless a length is asked for, it's no longer than the beat before either end.
 - A crossfade that's asked for is shortened just enough that it begins no earlier than the end of the
   opening (rule 3) or the splice before, and needs no sound from before the recording's first frame.

@@ -208,6 +208,9 @@ splices. If a search ever went over either, `plan` would stop with an error and 
 - That limits which the usual route keeps don't change it, that an approved splice counts as perfect, that
   repeated entries and their order make no difference, and which entry and flaw a bad setting names.
 - That the route is the smoothest, where beats last whole quarters of a second and neither plays nor
-  splices are limited. With other beats a smoother route may exist. On the two bands, with a tolerance of
-  one or two seconds, no route is twice as rough as one that a much finer search finds.
+  splices are limited. With other beats a smoother route may exist. On seeds 1 to 12 of the two bands,
+  with a tolerance of one or two seconds, no route is twice as rough as one that a much finer search finds.
+  That's for four choruses, and each whole number of seconds from 200 to 499. On seeds 13 to 48 there were
+  **0 exceptions in 43,200** wishes. Roughness is the sum, over the splices, of 0.1 and the difference.
+  `sh slow/smoothness.sh` repeats the count.
 - That `plan` ends and doesn't panic, that a crossfade stays between its two samples, and the Rust caller.

@@ -235,7 +235,12 @@ test "whatever the settings, the nearest can be had, and a listener hears no rul
 ) {
   (tune, samples, wish) = drawn_wish(seed)
   starts = tune.grid.phrase_starts
-  output = render(tune.plan(Wish { ..wish, frames: reach(tune, wish), tolerance: slack }), samples)
+  frames = reach(tune, wish)
+
+  // The length of a route that a wide tolerance gave may take an eighth of a second to find again.
+  is_loosely_met = 5 <= wish.tolerance and (frames - wish.frames).abs() <= wish.tolerance
+  tolerance = if is_loosely_met { max(Int(slack), 5) } else { slack }
+  output = render(tune.plan(Wish { ..wish, frames, tolerance }), samples)
   heard = output.filter_map(sample => tune.grid.beats.find_where(frame => F32(frame) == sample))
 
   whole = List.filled_by(tune.grid.beats.size, beat => beat)

@@ -11,7 +11,7 @@
 // So it ends within half a tick of the wish, or else as near as any route does. It follows the
 // smoothest way too, or it would take any number of jumps to gain a few frames.
 
-part planner_facts, planner_limits, planner_plain
+part planner_facts, planner_limits, planner_plain, planner_smoothing
 
 import ./grid { Grid }
 import ./route { Jump, Route }
@@ -65,10 +65,10 @@ pub fn choose_jumps(
   tick = Int(rate).ceil_div(ticks_per_second)
 
   smooth = search(grid, jumps, goal, tick, [Lane.smoothest])
-  if smooth.rank.excess == 0 { return smooth.taken }
+  if smooth.rank.excess == 0 { return smoothed(smooth, grid, jumps, goal, tick) }
 
   wide = search(grid, jumps, goal, tick, [Lane.smoothest, :earliest, :latest])
-  if wide.rank.excess == 0 { return wide.taken }
+  if wide.rank.excess == 0 { return smoothed(wide, grid, jumps, goal, tick) }
 
   // The second search's routes can be rougher, which a gain too small to notice isn't worth.
   is_close = 2 * (smooth.rank.excess + tolerance) < tick
@@ -156,6 +156,8 @@ fn Rank.beats(self, other: Rank) -> Bool {
   @excess < other.excess or (@excess == other.excess and @cost < other.cost)
 }
 
+fn cost_of(jump: Jump) -> F64 { jump_cost + F64(jump.difference) }
+
 // A jump, with the frame that it lands on, and the first beat from which another may follow.
 data Exit { jump: Size, cost: F64, landing: Size, settled: Size? }
 
@@ -173,12 +175,7 @@ fn exits_by_beat(grid: Grid, jumps: [Jump], tick: Size) -> List<List<Exit>> {
     beat =
       max(jump.to + settling_beats, grid.beats.partition_point(frame => frame < landing + tick))
     settled: Size? = if beat < grid.beats.size { beat } else { none }
-    exits[jump.from].push(Exit {
-      jump: at,
-      cost: jump_cost + F64(jump.difference),
-      landing,
-      settled,
-    })
+    exits[jump.from].push(Exit { jump: at, cost: cost_of(jump), landing, settled })
   }
 
   exits

@@ -170,7 +170,10 @@ test "with uneven beats, no route is nearer, unless the miss is within an eighth
 
     length = planned_length(grid, jumps, wanted, tolerance)
     expect (length - wanted).abs() <= max(least, max(tolerance, 12))
-    expect planned_length(grid, jumps, length, 0) == length
+
+    // The nearest length can be had to the frame, unlike one that a second look found smoother.
+    slack = if tolerance == 0 or (length - wanted).abs() > tolerance { 0 } else { 12 }
+    expect (planned_length(grid, jumps, length, slack) - length).abs() <= slack
   }
 }
 

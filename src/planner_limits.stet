@@ -138,6 +138,7 @@ fn search_within(
   goal: Goal,
   tick: Size,
   miss: Int,
+  ceiling: Ceiling? = none,
 ) -> (Found, Flanks) {
   claim is_ranked(result.0.taken, result.0.rank, goal, grid, jumps, tick)
 
@@ -182,7 +183,7 @@ fn search_within(
       var walks = waiting.remove(stop)
       walks.retain(walk => limits.allow_splices(walk.splices + 1))
       if limits.plays is none {
-        drop_outdone(edit walks, walk => walk.score())
+        drop_outdone(edit walks, walk => walk.score(is_cost_limited: ceiling is not none))
       } else {
         winnow(edit walks, budget / budget_parts)
       }
@@ -225,6 +226,8 @@ fn search_within(
           if not limits.allow_splices(walk.splices + 1 + max(1, reach.splices_from(length))) {
             continue
           }
+
+          if ceiling is some(most) and most.rules_out(length, cost) { continue }
 
           next = stop_from(exit.settled else continue, stops)
           if next == stops.size or not play(edit tally, landing, next) { continue }
@@ -272,14 +275,16 @@ fn stop_from(beat: Size, stops: [Size]) -> Size { stops.partition_point(stop => 
 // A way, and what it has used of the limits. It only has a tally if plays are limited.
 data Walk { way: Way, splices: Size, tally: Tally? }
 
-fn Walk.score(self) -> Score {
-  Score { frames: @way.time, cost: @way.cost, splices: @splices }
+fn Walk.score(self, is_cost_limited: Bool) -> Score {
+  spent = if is_cost_limited { @way.cost } else { F64(@splices) }
+  Score { frames: @way.time, cost: @way.cost, spent }
 }
 
-// What ways are compared by, where they meet in the same tick.
-data Score { frames: Size, cost: F64, splices: Size }
+// What ways are compared by, where they meet in the same tick. `spent` is how much they've used of
+// what's limited, which is splices or else cost.
+data Score { frames: Size, cost: F64, spent: F64 }
 
-// Says that of the rivals with no more splices, one is as short, one as long and one as smooth.
+// Says that of the rivals that have spent no more, one is as short, one as long and one as smooth.
 fn is_outdone<T>(
   score: Score,
   rivals: [T],
@@ -289,7 +294,7 @@ fn is_outdone<T>(
   var as_short = false, as_long = false, as_smooth = false
   for at, other in rivals {
     rival = score_of(other)
-    is_fair = (rival.splices <= score.splices) & (at != except)
+    is_fair = (rival.spent <= score.spent) & (at != except)
     as_short |= is_fair & (rival.frames <= score.frames)
     as_long |= is_fair & (rival.frames >= score.frames)
     as_smooth |= is_fair & (rival.cost <= score.cost)

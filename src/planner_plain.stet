@@ -29,7 +29,7 @@ fn search_plain(
   // `later` has the routes that repeat nothing before this beat. The others wait at the first beat
   // that they repeat.
   var later = Plains { tick }, earlier = List.filled(grid.beats.size, Plains { tick })
-  later.add(Plain { extra: Score { frames: 0, cost: 0.0, splices: 0 }, first: none })
+  later.add(Plain { extra: Score { frames: 0, cost: 0.0, spent: 0.0 }, first: none })
 
   for beat, leaving in reverse exits_by_beat(grid, jumps, tick) {
     later.merge(replace(edit earlier[beat], Plains { tick }))
@@ -41,7 +41,7 @@ fn search_plain(
       once = Score {
         frames: grid.beats[beat] - exit.landing,
         cost: exit.cost,
-        splices: Int(limits.splices is not none),
+        spent: if limits.splices is none { 0.0 } else { 1.0 },
       }
 
       edit waiting = earlier[jumps[exit.jump].to]
@@ -75,7 +75,7 @@ data Plain { extra: Score, first: Frozen<Repeat>? }
 data Repeat { jump: Size, times: Size, next: Frozen<Repeat>? }
 
 fn Score.plus(self, more: Score) -> Score {
-  Score { frames: @frames + more.frames, cost: @cost + more.cost, splices: @splices + more.splices }
+  Score { frames: @frames + more.frames, cost: @cost + more.cost, spent: @spent + more.spent }
 }
 
 fn spell_out(first: Frozen<Repeat>?) -> List<Size> {
@@ -106,7 +106,8 @@ fn Plains.add_repeats(
       var extra = rest.extra
       for times in 1..(limits.plays else Int.max_value()) {
         extra = extra.plus(once)
-        if extra.frames / @tick > last_row or not limits.allow_splices(extra.splices) { break }
+        if extra.frames / @tick > last_row { break }
+        if limits.splices is some(most) and extra.spent > F64(most) { break }
 
         // Routes that outdo this one without the jump can still take it as often as this one could.
         if later.outdoes(extra) { break }

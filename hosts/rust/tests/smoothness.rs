@@ -107,6 +107,12 @@ fn no_route_of_seeds_1_to_12_is_twice_as_rough() {
 }
 
 #[test]
+#[ignore = "takes minutes, so slow/smoothness.sh runs it"]
+fn the_count_of_exceptions_in_the_readme_is_right() {
+    assert_eq!(all_rough_wishes(13..=48), [""; 0]);
+}
+
+#[test]
 fn one_short_repeat_is_not_taken_twenty_times_where_ten_splices_would_do() {
     for (recording, seconds, bound) in
         [(band::play(4, 11, 0.0).0, 302, 8.52), (band::play_close_harmony(4, 6).0, 270, 7.01)]
