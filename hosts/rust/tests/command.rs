@@ -5,10 +5,15 @@ use std::path::{Path, PathBuf};
 use std::{fs, io::Write, process::Command};
 use stet_encore::Wish;
 
+fn command(folder: &Path, line: &str) -> Command {
+    let mut command = Command::new(env!("CARGO_BIN_EXE_practice"));
+    command.current_dir(folder).args(line.split(' '));
+    command
+}
+
 /// Returns what the command printed, or its complaint if it failed.
 fn run(folder: &Path, line: &str) -> Result<String, String> {
-    let mut command = Command::new(env!("CARGO_BIN_EXE_practice"));
-    let output = command.current_dir(folder).args(line.split(' ')).output().unwrap();
+    let output = command(folder, line).output().unwrap();
     match output.status.code() {
         Some(0) => Ok(String::from_utf8(output.stdout).unwrap()),
         Some(1) => Err(String::from_utf8(output.stderr).unwrap()),
@@ -144,5 +149,29 @@ fn a_bad_setting_is_explained_and_nothing_is_written() {
         assert!(complaint.starts_with(why), "{complaint}");
         assert!(!folder.join("b.wav").exists());
     }
+    fs::remove_dir_all(folder).unwrap();
+}
+
+#[test]
+fn the_recording_is_not_replaced_by_the_longer_tune() {
+    let folder = demo_folder("input");
+    let recording = fs::read(folder.join("a.wav")).unwrap();
+    let answer = run(&folder, "stretch a.wav a.marks 480 6 a.wav");
+    assert!(fs::read(folder.join("a.wav")).unwrap() == recording);
+    assert_eq!(
+        answer.unwrap_err(),
+        "a.wav is the recording, which would be lost, so name another output\n"
+    );
+    fs::remove_dir_all(folder).unwrap();
+}
+
+#[test]
+fn sound_that_is_piped_on_has_no_printed_lines_in_it() {
+    let folder = demo_folder("pipe");
+    let lines = run(&folder, "stretch a.wav a.marks 480 6 b.wav").unwrap();
+    let piped = command(&folder, "stretch a.wav a.marks 480 6 /dev/stdout").output().unwrap();
+    assert_eq!(piped.stdout.len(), 84_170_328);
+    assert!(piped.status.success() && piped.stdout == fs::read(folder.join("b.wav")).unwrap());
+    assert_eq!(piped.stderr, lines.as_bytes());
     fs::remove_dir_all(folder).unwrap();
 }
