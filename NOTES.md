@@ -24,6 +24,7 @@ None.
     and 1 GB, whatever its limits on plays, splices and difference.
 13. With a tolerance of one or two seconds, and no limit on plays or splices, no route is twice as rough
     as another that meets the wish. Roughness is the sum, over the splices, of 0.1 and the difference.
+14. The command never changes the recording or the marks that it reads, under whatever name.
 
 ## Other rules
 - The opening is everything up to the end of the first phrase, and the ending is everything from the
@@ -59,4 +60,5 @@ None.
   within a second. Every one has to be a time that isn't negative.
 - Nothing below 20 Hz or above 10 kHz is heard, and whatever is 50 dB below a typical beat is silence.
 - `render` tells another recording from the right one only by its size.
-- The command writes to whatever output is named, even its own input.
+- The command also refuses to run if its standard output is sent to the recording or the marks. If the
+  output is both its standard output and its standard error, the lines aren't printed.

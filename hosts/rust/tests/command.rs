@@ -1,6 +1,7 @@
 //! Runs the built command on the demo's files.
 
 use practice::files;
+use std::os::unix::fs::symlink;
 use std::path::{Path, PathBuf};
 use std::{fs, io::Write, process::Command};
 use stet_encore::Wish;
@@ -173,5 +174,69 @@ fn sound_that_is_piped_on_has_no_printed_lines_in_it() {
     assert_eq!(piped.stdout.len(), 84_170_328);
     assert!(piped.status.success() && piped.stdout == fs::read(folder.join("b.wav")).unwrap());
     assert_eq!(piped.stderr, lines.as_bytes());
+    fs::remove_dir_all(folder).unwrap();
+}
+
+#[test]
+fn neither_input_is_changed_under_any_name() {
+    let folder = demo_folder("names");
+    let inputs = || ["a.wav", "a.marks"].map(|name| fs::read(folder.join(name)).unwrap());
+    let before = inputs();
+    symlink(".", folder.join("here")).unwrap();
+
+    for (input, what) in [("a.wav", "the recording"), ("a.marks", "the marks")] {
+        let path = folder.join(input);
+        let (soft, hard) = (format!("{input}.soft"), format!("{input}.hard"));
+        symlink(input, folder.join(&soft)).unwrap();
+        fs::hard_link(&path, folder.join(&hard)).unwrap();
+
+        let refuse = |command: &mut Command| {
+            let output = command.output().unwrap();
+            assert!(inputs() == before, "{command:?} changed {what}");
+            assert_eq!(output.status.code(), Some(1));
+            assert!(String::from_utf8(output.stderr).unwrap().contains(what));
+        };
+        let (dotted, linked) = (format!("./{input}"), format!("here/{input}"));
+        for name in [input, &dotted, &linked, &soft, &hard] {
+            refuse(&mut command(&folder, &format!("stretch a.wav a.marks 480 6 {name}")));
+            let inputs = "a.wav a.marks".replace(input, name);
+            refuse(&mut command(&folder, &format!("stretch {inputs} 480 6 {input}")));
+        }
+        refuse(command(&folder, "stretch a.wav a.marks 480 6").arg(&path));
+
+        // Standard output can be sent to an input too, with the sound or with the printed lines.
+        for out in ["/dev/stdout", "b.wav"] {
+            let appended = fs::File::options().append(true).open(&path).unwrap();
+            refuse(
+                command(&folder, &format!("stretch a.wav a.marks 480 6 {out}")).stdout(appended),
+            );
+        }
+    }
+    assert!(!folder.join("b.wav").exists());
+
+    fs::copy(folder.join("a.wav"), folder.join("b.wav")).unwrap();
+    run(&folder, "stretch a.wav a.marks 480 6 b.wav").unwrap();
+    assert_eq!(fs::metadata(folder.join("b.wav")).unwrap().len(), 84_170_328);
+    fs::remove_dir_all(folder).unwrap();
+}
+
+#[test]
+fn the_sound_is_the_same_however_standard_output_leads_to_it() {
+    let folder = demo_folder("streams");
+    let read = |name| fs::read(folder.join(name)).unwrap();
+    let lines = run(&folder, "stretch a.wav a.marks 480 6 b.wav").unwrap();
+
+    for (out, is_error_there_too) in
+        [("/dev/stdout", false), ("/dev/fd/1", false), ("c.wav", false), ("/dev/stdout", true)]
+    {
+        let file = fs::File::create(folder.join("c.wav")).unwrap();
+        let mut command = command(&folder, &format!("stretch a.wav a.marks 480 6 {out}"));
+        if is_error_there_too {
+            command.stderr(file.try_clone().unwrap());
+        }
+        let output = command.stdout(file).output().unwrap();
+        assert!(output.status.success() && read("c.wav") == read("b.wav"), "{out} was spoiled");
+        assert!(is_error_there_too || output.stderr == lines.as_bytes());
+    }
     fs::remove_dir_all(folder).unwrap();
 }
