@@ -23,6 +23,10 @@ take 6, and prints where to listen for the splices:
 For a tune of your own, pass a 16-bit WAV file, and a marks file with a line for each beat. A line has
 the beat's frame, and then ` phrase` if it starts one.
 
+The output replaces any file of that name, but the command refuses to write over the recording or the
+marks, by any path or link. If the output is its standard output, such as `/dev/stdout`, the printed lines
+go to standard error.
+
 ## Shape the route
 
 Say that you listen at 2:48, and the splice sounds bad. Ban it by the two beats that were printed, and

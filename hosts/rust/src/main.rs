@@ -1,7 +1,8 @@
 //! Stretches a WAV file to a wanted length, and prints where it was spliced.
 
 use practice::{band, files};
-use std::io::{BufWriter, Write};
+use std::io::{self, BufWriter, Write};
+use std::os::{fd::AsFd, unix::fs::MetadataExt};
 use std::{error::Error, fs, process::ExitCode};
 use stet_encore::{stet, OutOfReach, Splice, TunePlanFailure, Wish};
 
@@ -46,6 +47,8 @@ fn stretch(
     options: &[&str],
 ) -> Result<(), Box<dyn Error>> {
     let (settings, crossfades) = settings_in(options)?;
+    spare(wav, "the recording", out)?;
+    spare(marks, "the marks", out)?;
     let wav = fs::read(wav).map_err(|error| format!("{wav}: {error}"))?;
     let marks = fs::read_to_string(marks).map_err(|error| format!("{marks}: {error}"))?;
     let recording = files::read(&wav, &marks)?;
@@ -72,12 +75,47 @@ fn stretch(
     recording.play(&route, |buffer| file.write_all(&files::wav_data(buffer)))?;
     file.flush()?;
 
+    // The lines would spoil the sound if they went the same way.
+    let written = file.get_ref().metadata()?;
+    let mut lines: Box<dyn Write> = if !leads_to(io::stdout(), &written) {
+        Box::new(io::stdout())
+    } else if !leads_to(io::stderr(), &written) {
+        Box::new(io::stderr())
+    } else {
+        Box::new(io::sink())
+    };
     for (jump, piece) in route.list_jumps()?.iter().zip(&route.list_pieces()?[1..]) {
         let (at, from, to) = (clock(piece.start, rate), jump.from, jump.to);
-        println!("{at}  beat {from} to beat {to}, difference {:.2}", jump.difference);
+        writeln!(lines, "{at}  beat {from} to beat {to}, difference {:.2}", jump.difference)?;
     }
-    println!("{}  end", clock(route.frames()?, rate));
+    Ok(writeln!(lines, "{}  end", clock(route.frames()?, rate))?)
+}
+
+/// Refuses to go on if the sound or the printed lines would be written to this input.
+fn spare(input: &str, what: &str, out: &str) -> Result<(), String> {
+    let read = fs::metadata(input).map_err(|error| format!("{input}: {error}"))?;
+
+    // A terminal or a pipe keeps nothing that could be lost.
+    if !read.is_file() {
+        return Ok(());
+    }
+    if fs::metadata(out).is_ok_and(|written| is_same(&read, &written)) {
+        return Err(format!("{out} is {what}, which would be lost, so name another output"));
+    }
+    if leads_to(io::stdout(), &read) {
+        return Err(format!("standard output would spoil {what}, so send it elsewhere"));
+    }
     Ok(())
+}
+
+fn leads_to(stream: impl AsFd, file: &fs::Metadata) -> bool {
+    let opened = stream.as_fd().try_clone_to_owned().and_then(|fd| fs::File::from(fd).metadata());
+    opened.is_ok_and(|opened| is_same(&opened, file))
+}
+
+/// Goes by the file itself, since any number of paths and links can name it.
+fn is_same(one: &fs::Metadata, other: &fs::Metadata) -> bool {
+    (one.dev(), one.ino()) == (other.dev(), other.ino())
 }
 
 /// Returns a wish with the options' settings, and no length yet. If a limit is given twice the
