@@ -87,3 +87,134 @@ spec fn is_ranked(
 spec fn excess_of(frames: Int, goal: Goal) -> Int {
   max((frames - goal.wanted).abs() - goal.tolerance, 0)
 }
+
+// The jumps that a plain route takes, from one of its repeats on.
+spec fn taken_from(first: Frozen<Repeat>?) -> [Size] {
+  if first is some(repeat) {
+    repeated(repeat.jump, repeat.times, taken_from(repeat.next))
+  } else {
+    []
+  }
+}
+
+spec fn repeated(jump: Size, times: Int, rest: [Size]) -> [Size] {
+  if times <= 0 { rest } else { [jump] + repeated(jump, times - 1, rest) }
+}
+
+// Says that some jumps can be played and add so many frames, and that they begin at `beat` or
+// later.
+spec fn fits(taken: [Size], frames: Int, beat: Int, grid: Grid, jumps: [Jump], tick: Int) -> Bool {
+  is_playable(taken, grid, jumps, tick)
+    and added_by(taken, grid, jumps) == frames
+    and if taken.size > 0 { beat <= jumps[taken[0]].from < grid.beats.size }
+}
+
+spec fn Plain.fits_from(self, beat: Int, grid: Grid, jumps: [Jump], tick: Int) -> Bool {
+  fits(taken_from(@first), @extra.frames, beat, grid, jumps, tick)
+}
+
+spec fn Plains.holds(self, plain: Plain) -> Bool {
+  any row in @rows {
+    any other in row { identical(other, plain) }
+  }
+}
+
+spec fn Plains.all_fit(self, beat: Int, grid: Grid, jumps: [Jump], tick: Int) -> Bool {
+  every plain: Plain {
+    if @holds(plain) { plain.fits_from(beat, grid, jumps, tick) }
+  }
+}
+
+// A jump that may follow itself may go in front of any jumps that begin where it does, or later.
+proof fn repeats_fit(
+  at: Size,
+  times: Int,
+  rest: [Size],
+  frames: Int,
+  grid: Grid,
+  jumps: [Jump],
+  tick: Int,
+) {
+  require at < jumps.size, times >= 0, has_settled(jumps[at], jumps[at].from, grid, tick)
+  require fits(rest, frames, jumps[at].from, grid, jumps, tick)
+  claim fits(
+    repeated(at, times, rest),
+    frames + times * route.frames_added(jumps[at], grid),
+    jumps[at].from,
+    grid,
+    jumps,
+    tick,
+  )
+
+  if times > 0 { repeats_fit(at, times - 1, rest, frames, grid, jumps, tick) }
+}
+
+// Says that a route takes a jump some times, each of which adds `frames`, and goes on as another.
+spec fn Plain.repeats_before(self, jump: Size, frames: Int, rest: Plain) -> Bool {
+  @first is some(repeat)
+    and repeat.jump == jump
+    and identical(repeat.next, rest.first)
+    and @extra.frames == rest.extra.frames + repeat.times * frames
+}
+
+proof fn repeat_fits(plain: Plain, at: Size, grid: Grid, jumps: [Jump], tick: Int) {
+  require at < jumps.size, has_settled(jumps[at], jumps[at].from, grid, tick)
+
+  spec from = jumps[at].from
+  spec once = route.frames_added(jumps[at], grid)
+
+  claim every rest: Plain {
+    if rest.fits_from(from, grid, jumps, tick) and plain.repeats_before(at, once, rest) {
+      plain.fits_from(from, grid, jumps, tick)
+    }
+  }
+
+  if plain.first is some(repeat) {
+    frames = plain.extra.frames - repeat.times * once
+    if fits(taken_from(repeat.next), frames, from, grid, jumps, tick) {
+      repeats_fit(at, repeat.times, taken_from(repeat.next), frames, grid, jumps, tick)
+    }
+  }
+}
+
+// Says that each route was there before, or else repeats a jump in front of one of the `later`
+// ones.
+spec fn Plains.only_adds_repeats(
+  self,
+  before: Plains,
+  jump: Size,
+  frames: Int,
+  later: Plains,
+) -> Bool {
+  every plain: Plain {
+    if @holds(plain) {
+      before.holds(plain) or any rest: Plain {
+        later.holds(rest) and plain.repeats_before(jump, frames, rest)
+      }
+    }
+  }
+}
+
+proof fn added_repeats_fit(
+  after: Plains,
+  before: Plains,
+  later: Plains,
+  at: Size,
+  grid: Grid,
+  jumps: [Jump],
+  tick: Int,
+) {
+  require at < jumps.size, has_settled(jumps[at], jumps[at].from, grid, tick)
+  require before.all_fit(jumps[at].to, grid, jumps, tick),
+    later.all_fit(jumps[at].from, grid, jumps, tick)
+  require after.only_adds_repeats(before, at, route.frames_added(jumps[at], grid), later)
+  claim after.all_fit(jumps[at].to, grid, jumps, tick)
+
+  prove every plain: Plain {
+    if after.holds(plain) and not before.holds(plain) {
+      plain.fits_from(jumps[at].from, grid, jumps, tick)
+    }
+  } by {
+    repeat_fits(plain, at, grid, jumps, tick)
+  }
+}

@@ -305,6 +305,10 @@ fn is_outdone<T>(
 
 // The rest stay in order, so that ties never depend on what else was there.
 fn drop_outdone<T>(edit rivals: List<T>, score_of: fn(T) -> Score) {
+  claim every rival in rivals {
+    any other in old rivals { identical(other, rival) }
+  }
+
   for at in reverse 0..rivals.size {
     if is_outdone(score_of(rivals[at]), rivals, score_of, except: at) { _ = rivals.remove(at) }
   }

@@ -32,9 +32,17 @@ fn search_plain(
   later.add(Plain { extra: Score { frames: 0, cost: 0.0, spent: 0.0 }, first: none })
 
   for beat, leaving in reverse exits_by_beat(grid, jumps, tick) {
+    invariant later.all_fit(beat, grid, jumps, tick)
+    invariant earlier.size == grid.beats.size
+    invariant every start, waiting in earlier { waiting.all_fit(start, grid, jumps, tick) }
+
     later.merge(replace(edit earlier[beat], Plains { tick }))
     first_row = first_row_at(beat, needed, limits, grid, tick)
     for exit in leaving {
+      invariant later.all_fit(beat, grid, jumps, tick)
+      invariant earlier.size == grid.beats.size
+      invariant every start, waiting in earlier { waiting.all_fit(start, grid, jumps, tick) }
+
       if not (exit.settled is some(settled) and settled <= beat) { continue }
 
       // Splices aren't counted unless they're limited, so that fewer routes are kept.
@@ -44,14 +52,22 @@ fn search_plain(
         spent: if limits.splices is none { 0.0 } else { 1.0 },
       }
 
-      edit waiting = earlier[jumps[exit.jump].to]
-      waiting.add_repeats(exit.jump, once, later, limits, first_row, last_row)
+      to = jumps[exit.jump].to
+      prove is_exit(exit, beat, grid, jumps, tick)
+      spec before = earlier[to]
+      earlier[to].add_repeats(exit.jump, once, later, limits, first_row, last_row)
+      proof added_repeats_fit(earlier[to], before, later, exit.jump, grid, jumps, tick)
     }
   }
 
   var best = goal.rank(grid.frames, 0.0), first: Frozen<Repeat>? = none
   for row in later.rows {
+    invariant is_ranked(taken_from(first), best, goal, grid, jumps, tick)
+
     for plain in row {
+      invariant is_ranked(taken_from(first), best, goal, grid, jumps, tick)
+
+      prove later.holds(plain)
       rank = goal.rank(grid.frames + plain.extra.frames, plain.extra.cost)
       if rank.beats(best) { (best, first) = (rank, plain.first) }
     }
@@ -79,9 +95,19 @@ fn Score.plus(self, more: Score) -> Score {
 }
 
 fn spell_out(first: Frozen<Repeat>?) -> List<Size> {
+  claim result == taken_from(first)
+
   var taken = List<Size>(), due = first
   while due is some(repeat) {
-    taken.grow_by(repeat.times, repeat.jump)
+    invariant taken + taken_from(due) == taken_from(first)
+
+    for done in 0..repeat.times {
+      invariant taken + repeated(repeat.jump, repeat.times - done, taken_from(repeat.next))
+        == taken_from(first)
+
+      taken.push(repeat.jump)
+    }
+
     due = repeat.next
   }
 
@@ -101,10 +127,14 @@ fn Plains.add_repeats(
   first_row: Int,
   last_row: Int,
 ) {
+  claim @only_adds_repeats(old self, jump, once.frames, later)
+
   for row in first_row..later.rows.size {
     for rest in later.rows[row] {
       var extra = rest.extra
       for times in 1..(limits.plays else Int.max_value()) {
+        invariant extra.frames == rest.extra.frames + (times - 1) * once.frames
+
         extra = extra.plus(once)
         if extra.frames / @tick > last_row { break }
         if limits.splices is some(most) and extra.spent > F64(most) { break }
@@ -119,6 +149,10 @@ fn Plains.add_repeats(
 }
 
 fn Plains.merge(edit self, take others: Plains) {
+  claim every plain: Plain {
+    if @holds(plain) { (old self).holds(plain) or (old others).holds(plain) }
+  }
+
   for row in take others.rows {
     for plain in take row {
       if not @outdoes(plain.extra) { @add(plain) }
@@ -128,6 +162,10 @@ fn Plains.merge(edit self, take others: Plains) {
 
 // Adds a route, and drops those that it leaves outdone.
 fn Plains.add(edit self, take plain: Plain) {
+  claim every other: Plain {
+    if @holds(other) { (old self).holds(other) or identical(other, old plain) }
+  }
+
   ticks = plain.extra.frames / @tick
   while @rows.size <= ticks { @rows.push([]) }
   edit row = @rows[ticks]
