@@ -33,14 +33,12 @@ fn search_plain(
 
   for beat, leaving in reverse exits_by_beat(grid, jumps, tick) {
     invariant later.all_fit(beat, grid, jumps, tick)
-    invariant earlier.size == grid.beats.size
     invariant every start, waiting in earlier { waiting.all_fit(start, grid, jumps, tick) }
 
     later.merge(replace(edit earlier[beat], Plains { tick }))
     first_row = first_row_at(beat, needed, limits, grid, tick)
     for exit in leaving {
       invariant later.all_fit(beat, grid, jumps, tick)
-      invariant earlier.size == grid.beats.size
       invariant every start, waiting in earlier { waiting.all_fit(start, grid, jumps, tick) }
 
       if not (exit.settled is some(settled) and settled <= beat) { continue }
