@@ -60,5 +60,5 @@ None.
   within a second. Every one has to be a time that isn't negative.
 - Nothing below 20 Hz or above 10 kHz is heard, and whatever is 50 dB below a typical beat is silence.
 - `render` tells another recording from the right one only by its size.
-- The command also refuses to run if its standard output is sent to the recording or the marks. If the
-  output is both its standard output and its standard error, the lines aren't printed.
+- The command also refuses to run if its standard output is sent to the recording or the marks, and fails
+  without a word if its standard error is. If the output is both of those streams, the lines aren't printed.

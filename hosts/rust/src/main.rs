@@ -18,8 +18,13 @@ options:
 
 fn main() -> ExitCode {
     let arguments: Vec<String> = std::env::args().skip(1).collect();
+    let takes_errors = |input| stored(input).is_some_and(|file| leads_to(io::stderr(), &file));
     let result = match arguments.iter().map(String::as_str).collect::<Vec<_>>()[..] {
         ["demo", wav, marks] => demo(wav, marks),
+        // Even a complaint would spoil an input that standard error is sent to.
+        ["stretch", wav, marks, ..] if takes_errors(wav) || takes_errors(marks) => {
+            return ExitCode::FAILURE
+        }
         ["stretch", wav, marks, length, slack, out, ref options @ ..] => {
             stretch(wav, marks, length, slack, out, options)
         }
@@ -93,19 +98,19 @@ fn stretch(
 
 /// Refuses to go on if the sound or the printed lines would be written to this input.
 fn spare(input: &str, what: &str, out: &str) -> Result<(), String> {
-    let read = fs::metadata(input).map_err(|error| format!("{input}: {error}"))?;
-
-    // A terminal or a pipe keeps nothing that could be lost.
-    if !read.is_file() {
-        return Ok(());
-    }
-    if fs::metadata(out).is_ok_and(|written| is_same(&read, &written)) {
+    let Some(read) = stored(input) else { return Ok(()) };
+    if stored(out).is_some_and(|written| is_same(&read, &written)) {
         return Err(format!("{out} is {what}, which would be lost, so name another output"));
     }
     if leads_to(io::stdout(), &read) {
         return Err(format!("standard output would spoil {what}, so send it elsewhere"));
     }
     Ok(())
+}
+
+/// Returns none for a terminal or a pipe, which keeps nothing that could be lost.
+fn stored(path: &str) -> Option<fs::Metadata> {
+    fs::metadata(path).ok().filter(fs::Metadata::is_file)
 }
 
 fn leads_to(stream: impl AsFd, file: &fs::Metadata) -> bool {

@@ -211,6 +211,11 @@ fn neither_input_is_changed_under_any_name() {
                 command(&folder, &format!("stretch a.wav a.marks 480 6 {out}")).stdout(appended),
             );
         }
+
+        let appended = fs::File::options().append(true).open(&path).unwrap();
+        let line = "stretch a.wav a.marks 480 6 b.wav --most-plays 0";
+        assert_eq!(command(&folder, line).stderr(appended).status().unwrap().code(), Some(1));
+        assert!(inputs() == before, "a complaint changed {what}");
     }
     assert!(!folder.join("b.wav").exists());
 
