@@ -1,6 +1,6 @@
 #!/bin/sh
-# Holds drawn wishes on the demo in eight-counts to ten seconds and 1 GB. Run it from the project's
-# top.
+# Holds the hardest wishes on the demo in eight-counts, and drawn ones, to ten seconds and 1 GB. Run it
+# from the project's top.
 set -e
 
 stet build --lib rust encore.stet -o dist/rust

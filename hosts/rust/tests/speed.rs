@@ -41,6 +41,7 @@ fn wishes_for_more_than_the_plays_allow_are_refused_quickly() {
 /// With no tolerance, every search runs to its end. Five plays fall just short of fifteen minutes,
 /// which is when the search for plain routes has the most to do.
 #[test]
+#[ignore = "would take test/hosts.sh over a minute, so slow/speed.sh runs it"]
 fn fifteen_minutes_are_answered_quickly_whatever_the_plays() {
     for (most_plays, most_splices, max_difference) in [
         (1, None, f32::INFINITY),
@@ -86,6 +87,7 @@ fn long_wishes_with_few_splices_are_answered_quickly() {
 
 /// Five splices only just fill fifteen minutes, and a thousand rule nothing out.
 #[test]
+#[ignore = "would take test/hosts.sh over a minute, so slow/speed.sh runs it"]
 fn fifteen_minutes_are_answered_quickly_whatever_the_splices() {
     for most in [2, 4, 5, 8, 1_000] {
         let wish = Wish { most_splices: Some(most), tolerance: 0, ..wish(900, f32::INFINITY) };
