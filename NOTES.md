@@ -43,6 +43,8 @@ None.
 - An approved splice counts as a difference of 0 in choosing a route, and is reported as it measures.
 - Most plays counts each marked beat over the whole longer tune. What's only heard fading in isn't a play.
 - If the route that would be given without most plays and most splices keeps them, it's the one given.
+- Otherwise, with over 300 jumps on offer, a route through a shortlist of them is given if it meets the
+  wish, though a smoother one may exist.
 - Repeated bans and approvals, and their order, make no difference, even to which bad one is named. Bad
   settings are refused whatever the length, and a bad approval is refused even if it's banned.
 - After a jump, at least eight beats and a quarter of a second are played before the next.

@@ -66,7 +66,8 @@ written.
 
 With `--most-plays`, trying every route would be too slow. No *plain* route is missed: one in which each
 splice goes back far enough to be taken twice running, and no two different splices repeat the same beat.
-Other routes may be missed. Against a full search on 200 small tunes, **1 of 2,000** wishes that could be
+Other routes may be missed, and more readily where over 300 jumps are on offer, since they're then only
+sought among a shortlist. Against a full search on 200 small tunes, **1 of 2,000** wishes that could be
 met was refused. Asked for more than they can give, 2 of those tunes named a length short of their
 longest. The search's budget was set on those tunes, and on 800 others the counts were 1 of 8,000, and 3.
 Expect more on a tune of full length, where there's no full search to compare with. `sh slow/misses.sh`
@@ -103,7 +104,7 @@ while position < route.frames()? {
   `tune.jumps_for(&wish)` lists the jumps that a wish chooses among, and `route.most_plays()` says how
   often the most-played beat is played.
 - Allow half a phrase of tolerance if you can. Eight minutes of the demo's band take two or three jumps
-  within six seconds, but up to 17 within one. A tolerance under an eighth of a second may be refused
+  within six seconds, but up to eight within one. A tolerance under an eighth of a second may be refused
   though a route exists.
 - `Wish::max_difference` is how unlike the bars at a jump may be. It's 0.35 unless you set it. Lower it
   if you can hear the splices, and raise it if lengths are out of reach. `tune.jumps(limit)` lists the
@@ -115,12 +116,24 @@ while position < route.frames()? {
 For three minutes of CD audio, analysis takes about 0.1 s on one core, planning eight minutes 10 ms, and
 rendering them 20 ms. A wish that's out of reach, or nearly so, is searched for twice, and takes about
 five times as long. If the usual route doesn't do within most plays or most splices, there's a further
-search, and ten minutes of the demo then take up to 0.3 s in all. With a `max_difference` so high that
-any two of its phrases may be joined, they can take over 2 s.
+search, and ten minutes of the demo then take up to 0.3 s in all.
 
-Planning time and memory grow with the length and the number of jumps on offer. Ten hours take about a
-second and 80 MB, or with that further search about 20 s and 1 GB, and an absurd length uses up the
-player's memory. So limit a length that comes from outside, or call
+Planning time and memory grow with the length and the number of jumps on offer. These are the worst that
+were measured, for `plan` alone. Marking each eight-count as a phrase and raising `max_difference` to 2
+gives the demo about 4,400 jumps.
+
+| Recording | Wish | Time | Memory |
+|-|-|-:|-:|
+| The demo in eight-counts | Up to fifteen minutes, with any limits | 3 s | 450 MB |
+| The demo in eight-counts | An hour ± 6 s, with most splices | 5 s | 500 MB |
+| The demo in eight-counts | An hour with no tolerance, and both limits | 12 s | 1.4 GB |
+| The demo | Ten hours ± 6 s | 1 s | 110 MB |
+| The demo | Ten hours, with limits | 12 s | 1 GB |
+| An hour of its band, with 33,000 jumps | 65 minutes ± 6 s | 17 s | 5.2 GB |
+| An hour of its band | About two hours, with most plays | 59 s | 10.6 GB |
+
+`sh slow/speed.sh` holds the first row to ten seconds and 1 GB. An absurd length uses up the player's
+memory. So limit a length that comes from outside, or call
 `stet::Limits::new().memory(256 << 20).run(|| tune.plan(&wish))`, which returns an error instead.
 
 ## How alike the bars are
@@ -206,8 +219,8 @@ splices. If a search ever went over either, `plan` would stop with an error and 
 - That `plan` finds a route where one exists through the jumps that `jumps_for` lists and within most
   splices, given a tolerance of an eighth of a second, and that `nearest` is the nearest or within an
   eighth of a second of the wish. These are compared with every possible length, on small tunes with
-  uneven beats. With most plays, they only hold for plain routes, which are also tried on tunes of full
-  length.
+  uneven beats. With most plays, these only hold for plain routes, which are also tried on tunes of
+  full length.
 - That `nearest` can be had with the same settings, whatever they are.
 - That limits which the usual route keeps don't change it, that an approved splice counts as perfect, that
   repeated entries and their order make no difference, and which entry and flaw a bad setting names.
@@ -217,4 +230,5 @@ splices. If a search ever went over either, `plan` would stop with an error and 
   That's for four choruses, and each whole number of seconds from 200 to 499. On seeds 13 to 48 there were
   **0 exceptions in 43,200** wishes. Roughness is the sum, over the splices, of 0.1 and the difference.
   `sh slow/smoothness.sh` repeats the count.
-- That `plan` ends and doesn't panic, that a crossfade stays between its two samples, and the Rust caller.
+- That `plan` ends and doesn't panic, how long it takes, and that a crossfade stays between its two samples.
+- The Rust caller, including that it spares its inputs.

@@ -1,5 +1,8 @@
 # Reviews
 
+The bugs below have been mended, and the owner has settled the questions. The command no longer writes over
+its inputs or prints into its sound, and the rest stay as built.
+
 ## 2027-01-09, at 321a955
 
 One bug, of speed. No wrong route, wrong sample or panic was seen.

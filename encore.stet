@@ -22,7 +22,8 @@ BadSample is Shown {
 }
 
 // No route was found within the tolerance. Asking for `nearest` frames, with the same
-// settings, will succeed. No route is nearer, unless this is within an eighth of a second.
+// settings, will succeed. No route is nearer, unless this is within an eighth of a second. With
+// most plays, that only holds of plain routes.
 pub data OutOfReach { nearest: Size }
 
 OutOfReach is Shown {

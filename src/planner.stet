@@ -10,6 +10,8 @@
 // two that it keeps, less than a tick apart, and that stays so however often they're merged again.
 // So it ends within half a tick of the wish, or else as near as any route does. It follows the
 // smoothest way too, or it would take any number of jumps to gain a few frames.
+//
+// Either search can lose a far smoother route, so one that meets the wish is given a second look.
 
 part planner_facts, planner_limits, planner_plain, planner_smoothing
 

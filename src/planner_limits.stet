@@ -131,6 +131,8 @@ fn Reach.splices_from(self, length: Int) -> Int { (@needed - length / @tick).cei
 // too few splices left to do as well is dropped. Apart from that, the goal only decides when to
 // stop. A dropped way could only have displaced others that are dropped, so a length that was found
 // for one wish is found again when it's asked for.
+//
+// The look for a smoother route passes a `ceiling`, which limits cost in place of splices.
 fn search_within(
   limits: Limits,
   grid: Grid,
