@@ -40,6 +40,11 @@ const TRUMPET: &[f32] = &[0.6, 0.8, 0.7, 0.6, 0.4, 0.3, 0.2];
 
 const RATE: u32 = 44_100;
 
+/// The three minutes that `practice demo` writes.
+pub fn demo() -> Recording {
+    play(4, 1, 0.0).0
+}
+
 /// Plays an intro, some choruses in AABA form and an ending, and says which chord each beat had.
 /// Four choruses take three minutes. `detune` is in semitones, as on a record that runs fast.
 pub fn play(choruses: usize, seed: u32, detune: f32) -> (Recording, Vec<Chord>) {

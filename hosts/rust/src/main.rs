@@ -37,7 +37,7 @@ fn main() -> ExitCode {
 }
 
 fn demo(wav: &str, marks: &str) -> Result<(), Box<dyn Error>> {
-    let (recording, _) = band::play(4, 1, 0.0);
+    let recording = band::demo();
     let header = files::wav_header(&recording, recording.samples.len() / 2)?;
     fs::write(wav, [header, files::wav_data(&recording.samples)].concat())?;
     Ok(fs::write(marks, files::marks(&recording))?)

@@ -1,13 +1,15 @@
 //! Changes a recording in ways that leave its music alone, and expects the same jumps.
 
+mod common;
+
+use common::usual_jumps;
 use practice::{band, Recording};
 use std::f64::consts::PI;
 use stet_encore::Wish;
 
 /// The beats that each jump joins, at the default limit.
 fn jumps_offered(recording: &Recording) -> Vec<(usize, usize)> {
-    let limit = Wish::with_defaults(0, 0).max_difference;
-    let jumps = recording.analyze().unwrap().jumps(limit).unwrap();
+    let jumps = usual_jumps(&recording.analyze().unwrap());
     jumps.iter().map(|jump| (jump.from, jump.to)).collect()
 }
 
@@ -68,7 +70,7 @@ fn a_quiet_transfer_with_a_constant_offset_has_the_same_jumps() {
 
 #[test]
 fn one_wild_sample_in_the_intro_leaves_the_jumps_alone() {
-    let (clean, _) = band::play(4, 1, 0.0);
+    let clean = band::demo();
     let mut damaged = clean.clone();
 
     // This is what a reader makes of a file's tag if it takes it for a sample.

@@ -2,9 +2,11 @@
 //! was set on. It lets some wrong chords through, and these tests keep that from getting worse.
 //! README.md has the counts.
 
+mod common;
+
+use common::usual_jumps;
 use practice::band::{self, Chord};
 use practice::Recording;
-use stet_encore::Wish;
 
 /// The chords for a bar on each side of the beat that was due, and of the one that's played.
 struct Splice {
@@ -20,11 +22,10 @@ impl Splice {
 }
 
 fn splices_in_eight_takes(play: fn(u32) -> (Recording, Vec<Chord>)) -> Vec<Splice> {
-    let limit = Wish::with_defaults(0, 0).max_difference;
     let mut splices = Vec::new();
     for seed in 1..=8 {
         let (recording, chords) = play(seed);
-        for jump in recording.analyze().unwrap().jumps(limit).unwrap() {
+        for jump in usual_jumps(&recording.analyze().unwrap()) {
             let [due, played] =
                 [jump.from, jump.to].map(|beat| chords[beat - 4..beat + 4].to_vec());
             splices.push(Splice { due, played, difference: jump.difference });

@@ -3,13 +3,12 @@
 
 mod common;
 
-use common::{plan, Dice, SECOND};
+use common::{length, plan, seconds, Dice, SECOND};
 use practice::{band, Recording};
 use stet_encore::{Jump, Wish};
 
-fn wish(seconds: usize, most_plays: usize, max_difference: f32) -> Wish {
-    let length = Wish::with_defaults(seconds * SECOND, 6 * SECOND);
-    Wish { most_plays: Some(most_plays), max_difference, ..length }
+fn wish(wanted: usize, most_plays: usize, max_difference: f32) -> Wish {
+    Wish { most_plays: Some(most_plays), max_difference, ..seconds(wanted, 6) }
 }
 
 #[test]
@@ -18,14 +17,14 @@ fn three_repeats_taken_nine_times_each_fill_fifteen_minutes() {
     plan(&tune, &wish(900, 10, 0.25)).unwrap();
     plan(&tune, &Wish { most_splices: Some(27), ..wish(900, 10, 0.25) }).unwrap();
 
-    let (Ok(length) | Err(length)) = plan(&tune, &wish(1_000, 10, 0.25));
-    assert!(length >= 899 * SECOND, "{length}");
+    let (Ok(nearest) | Err(nearest)) = plan(&tune, &wish(1_000, 10, 0.25)).map(length);
+    assert!(nearest >= 899 * SECOND, "{nearest}");
 }
 
 #[test]
 fn wishes_that_plain_routes_meet_are_met_in_eight_counts() {
     for (recording, wish) in [
-        (band::play(4, 1, 0.0).0, wish(948, 6, 0.35)),
+        (band::demo(), wish(948, 6, 0.35)),
         (band::play_close_harmony(3, 3).0, wish(600, 5, 0.35)),
         (band::play_close_harmony(3, 3).0, wish(900, 9, 0.25)),
         (band::play_close_harmony(2, 3).0, wish(480, 6, 0.35)),
@@ -62,19 +61,19 @@ fn check(recording: &Recording, dice: &mut Dice) {
 
         let (top, _) = longest(recording, &jumps, &vec![most - 1; jumps.len()]);
         let (Ok(nearest) | Err(nearest)) =
-            plan(&tune, &Wish { frames: 2 * top, ..settings.clone() });
+            plan(&tune, &Wish { frames: 2 * top, ..settings.clone() }).map(length);
         assert!(nearest >= top, "{nearest} is short of {top} with {settings:?}");
 
         let times: Vec<_> = jumps.iter().map(|_| most - 1 - dice.below(2)).collect();
-        let (length, splices) = longest(recording, &jumps, &times);
+        let (frames, splices) = longest(recording, &jumps, &times);
         let tolerance = SECOND.div_ceil(8);
         let wish = Wish {
-            frames: length - tolerance + dice.below(2 * tolerance + 1),
+            frames: frames - tolerance + dice.below(2 * tolerance + 1),
             tolerance,
             most_splices: (dice.below(2) == 0).then_some(splices),
             ..settings
         };
-        assert!(plan(&tune, &wish).is_ok(), "{length} was missed for {wish:?}");
+        assert!(plan(&tune, &wish).is_ok(), "{frames} was missed for {wish:?}");
     }
 }
 

@@ -2,11 +2,12 @@
 
 mod common;
 
-use common::Dice;
+use common::{on_four_threads, route_or_nearest, Dice};
 use std::collections::{BTreeSet, HashSet};
-use stet_encore::{stet, Jump, Splice, Tune, TunePlanFailure, Wish};
+use stet_encore::{Jump, Splice, Tune, Wish};
 
-const SECOND: usize = 100;
+/// The frames in a second of a small tune.
+const RATE: usize = 100;
 
 struct Small {
     tune: Tune,
@@ -26,7 +27,7 @@ fn small_tune(dice: &mut Dice) -> Small {
     }
     let samples: Vec<f32> = (0..frames).map(|_| dice.below(1_000) as f32 / 1e3 - 0.5).collect();
     let starts: Vec<usize> = (0..phrases).map(|phrase| phrase * length).collect();
-    let tune = Tune::analyze(&samples, 1, SECOND as u32, &beats, &starts).unwrap();
+    let tune = Tune::analyze(&samples, 1, RATE as u32, &beats, &starts).unwrap();
 
     let mut all = tune.jumps(f32::INFINITY).unwrap();
     all.sort_by(|a, b| a.difference.total_cmp(&b.difference));
@@ -79,11 +80,9 @@ fn every_length(small: &Small, jumps: &[Jump]) -> BTreeSet<usize> {
 }
 
 /// Plans a wish, and sees that the route keeps the limits. A refusal gives the nearest length.
-fn plan(small: &Small, frames: usize, tolerance: usize) -> Result<usize, usize> {
-    let route = match small.tune.plan(&Wish { frames, tolerance, ..small.settings.clone() }) {
-        Err(stet::Error::Failed(TunePlanFailure::OutOfReach(out))) => return Err(out.nearest),
-        other => other.unwrap(),
-    };
+fn recounted_length(small: &Small, frames: usize, tolerance: usize) -> Result<usize, usize> {
+    let route =
+        route_or_nearest(&small.tune, &Wish { frames, tolerance, ..small.settings.clone() })?;
 
     let (mut plays, mut at) = (vec![0; small.beats.len()], 0);
     let most = small.settings.most_plays.unwrap();
@@ -107,31 +106,27 @@ fn misses(seed: u64) -> (usize, usize) {
 
     let mut missed = 0;
     for step in 1..=10 {
-        let tolerance = [SECOND.div_ceil(8), SECOND][step % 2];
+        let tolerance = [RATE.div_ceil(8), RATE][step % 2];
         let there = lengths.range(longest * step / 10..).next().unwrap();
         let frames = there + dice.below(2 * tolerance + 1) - tolerance;
-        match plan(&small, frames, tolerance) {
+        match recounted_length(&small, frames, tolerance) {
             Ok(length) => assert!(lengths.contains(&length)),
             Err(nearest) => {
-                assert_eq!(plan(&small, nearest, 0), Ok(nearest));
+                assert_eq!(recounted_length(&small, nearest, 0), Ok(nearest));
                 missed += 1;
             }
         }
     }
 
-    let nearest = plan(&small, longest + 2 * SECOND, SECOND).unwrap_err();
-    assert_eq!(plan(&small, nearest, 0), Ok(nearest));
+    let nearest = recounted_length(&small, longest + 2 * RATE, RATE).unwrap_err();
+    assert_eq!(recounted_length(&small, nearest, 0), Ok(nearest));
     (missed, usize::from(nearest != longest))
 }
 
-/// Adds up the misses of many tunes, on four threads.
+/// Adds up the misses of many tunes.
 fn all_misses(seeds: std::ops::Range<u64>) -> (usize, usize) {
-    let quarter = |skip| seeds.clone().skip(skip).step_by(4).map(misses).collect::<Vec<_>>();
-    std::thread::scope(|scope| {
-        let parts = [0, 1, 2, 3].map(|skip| scope.spawn(move || quarter(skip)));
-        let counts = parts.into_iter().flat_map(|part| part.join().unwrap());
-        counts.fold((0, 0), |sum, count| (sum.0 + count.0, sum.1 + count.1))
-    })
+    let counts = on_four_threads(seeds, misses);
+    counts.iter().fold((0, 0), |sum, count| (sum.0 + count.0, sum.1 + count.1))
 }
 
 #[test]

@@ -1,15 +1,16 @@
 //! Checks that a tight tolerance doesn't bring many more splices than it has to.
 
+mod common;
+
+use common::{on_four_threads, seconds, usual_jumps, SECOND};
 use practice::{band, Recording};
 use std::collections::BTreeMap;
-use stet_encore::{Jump, Wish};
-
-const SECOND: usize = 44_100;
+use stet_encore::Jump;
 
 #[test]
 fn a_length_that_ten_jumps_reach_is_not_reached_by_thirty() {
     let tune = band::play_close_harmony(4, 3).0.analyze().unwrap();
-    let route = tune.plan(&Wish::with_defaults(441 * SECOND, SECOND)).unwrap();
+    let route = tune.plan(&seconds(441, 1)).unwrap();
     let jumps = route.list_jumps().unwrap().len();
     assert!(jumps <= 13, "{jumps} jumps");
 }
@@ -50,20 +51,20 @@ fn slow_routes(recording: &Recording, jumps: &[Jump], longest: usize) -> Vec<(us
 /// returns the wishes whose routes are twice as rough as the slow search's.
 fn rough_wishes(recording: &Recording, slacks: fn(usize) -> Vec<usize>) -> Vec<String> {
     let tune = recording.analyze().unwrap();
-    let jumps = tune.jumps(Wish::with_defaults(0, 0).max_difference).unwrap();
+    let jumps = usual_jumps(&tune);
     let routes = slow_routes(recording, &jumps, 502 * SECOND);
 
     let mut rough = Vec::new();
-    for (seconds, slack) in (200..500).flat_map(|at| slacks(at).into_iter().map(move |by| (at, by)))
+    for (wanted, slack) in (200..500).flat_map(|at| slacks(at).into_iter().map(move |by| (at, by)))
     {
-        let wish = Wish::with_defaults(seconds * SECOND, slack * SECOND);
+        let wish = seconds(wanted, slack);
         let near = routes.iter().filter(|route| route.0.abs_diff(wish.frames) <= wish.tolerance);
         let Some(least) = near.map(|route| route.1).min_by(f32::total_cmp) else { continue };
 
         let taken = tune.plan(&wish).unwrap().list_jumps().unwrap();
         let planned: f32 = taken.iter().map(roughness).sum();
         if planned >= 2.0 * least {
-            rough.push(format!("{seconds} ± {slack} s: {planned} against {least}"));
+            rough.push(format!("{wanted} ± {slack} s: {planned} against {least}"));
         }
     }
     rough
@@ -72,7 +73,7 @@ fn rough_wishes(recording: &Recording, slacks: fn(usize) -> Vec<usize>) -> Vec<S
 #[test]
 fn no_route_of_the_demo_is_twice_as_rough_as_a_slow_search_finds() {
     for seed in [1, 2] {
-        let rough = rough_wishes(&band::play(4, seed, 0.0).0, |seconds| vec![1 + seconds % 2]);
+        let rough = rough_wishes(&band::play(4, seed, 0.0).0, |wanted| vec![1 + wanted % 2]);
         assert_eq!(rough, [""; 0]);
     }
 }
@@ -81,23 +82,18 @@ fn no_route_of_the_demo_is_twice_as_rough_as_a_slow_search_finds() {
 fn no_route_in_close_harmony_is_twice_as_rough_as_a_slow_search_finds() {
     for seed in [3, 4] {
         let rough =
-            rough_wishes(&band::play_close_harmony(4, seed).0, |seconds| vec![1 + seconds % 2]);
+            rough_wishes(&band::play_close_harmony(4, seed).0, |wanted| vec![1 + wanted % 2]);
         assert_eq!(rough, [""; 0]);
     }
 }
 
-/// Tries both tolerances on these seeds of both bands, on four threads.
+/// Tries both tolerances on these seeds of both bands.
 fn all_rough_wishes(seeds: std::ops::RangeInclusive<u32>) -> Vec<String> {
     let both_bands = |seed| {
         let takes = [band::play(4, seed, 0.0).0, band::play_close_harmony(4, seed).0];
         takes.map(|take| rough_wishes(&take, |_| vec![1, 2])).concat()
     };
-    let quarter =
-        |skip| seeds.clone().skip(skip).step_by(4).flat_map(both_bands).collect::<Vec<_>>();
-    std::thread::scope(|scope| {
-        let parts = [0, 1, 2, 3].map(|skip| scope.spawn(move || quarter(skip)));
-        parts.into_iter().flat_map(|part| part.join().unwrap()).collect()
-    })
+    on_four_threads(seeds, both_bands).concat()
 }
 
 #[test]
@@ -114,12 +110,12 @@ fn the_count_of_exceptions_in_the_readme_is_right() {
 
 #[test]
 fn one_short_repeat_is_not_taken_twenty_times_where_ten_splices_would_do() {
-    for (recording, seconds, bound) in
+    for (recording, wanted, bound) in
         [(band::play(4, 11, 0.0).0, 302, 8.52), (band::play_close_harmony(4, 6).0, 270, 7.01)]
     {
-        let wish = Wish::with_defaults(seconds * SECOND, SECOND);
+        let wish = seconds(wanted, 1);
         let taken = recording.analyze().unwrap().plan(&wish).unwrap().list_jumps().unwrap();
         let planned: f32 = taken.iter().map(roughness).sum();
-        assert!(planned < bound, "{seconds} s: {planned}");
+        assert!(planned < bound, "{wanted} s: {planned}");
     }
 }
