@@ -1,5 +1,8 @@
 //! Runs the built command on the demo's files.
 
+mod common;
+
+use common::{seconds, SECOND};
 use practice::files;
 use std::os::unix::fs::symlink;
 use std::path::{Path, PathBuf};
@@ -22,6 +25,15 @@ fn run(folder: &Path, line: &str) -> Result<String, String> {
     }
 }
 
+/// Writes the demo's files to a folder of their own.
+fn demo_folder(name: &str) -> PathBuf {
+    let name = format!("{}-{name}", std::process::id());
+    let folder = Path::new(env!("CARGO_TARGET_TMPDIR")).join(name);
+    fs::create_dir_all(&folder).unwrap();
+    run(&folder, "demo a.wav a.marks").unwrap();
+    folder
+}
+
 #[test]
 fn the_demo_is_stretched_from_file_to_file() {
     let folder = demo_folder("plain");
@@ -34,8 +46,8 @@ fn the_demo_is_stretched_from_file_to_file() {
     assert!(stretch("480 6").unwrap().ends_with("7:57  end\n"));
     let [short, long] =
         ["a.wav", "b.wav"].map(|name| files::read(&read(name), "").unwrap().samples);
-    let five_seconds = 5 * 44_100 * 2;
-    assert_eq!(long.len() / (44_100 * 2), 477);
+    let five_seconds = 5 * SECOND * 2;
+    assert_eq!(long.len() / (SECOND * 2), 477);
     assert!(long.starts_with(&short[..five_seconds]));
     assert!(long.ends_with(&short[short.len() - five_seconds..]));
 
@@ -54,15 +66,6 @@ fn the_demo_is_stretched_from_file_to_file() {
     fs::write(folder.join("a.wav"), &read("a.wav")[..1_000]).unwrap();
     assert_eq!(stretch("480 6").unwrap_err(), "that isn't a whole WAV file\n");
     fs::remove_dir_all(folder).unwrap();
-}
-
-/// Writes the demo's files to a folder of their own.
-fn demo_folder(name: &str) -> PathBuf {
-    let name = format!("{}-{name}", std::process::id());
-    let folder = Path::new(env!("CARGO_TARGET_TMPDIR")).join(name);
-    fs::create_dir_all(&folder).unwrap();
-    run(&folder, "demo a.wav a.marks").unwrap();
-    folder
 }
 
 #[test]
@@ -114,8 +117,7 @@ fn a_crossfade_changes_the_sound_and_not_what_is_printed() {
     ] {
         assert_eq!(stretch(&format!("b.wav {options}")).unwrap(), usual);
 
-        let wish = Wish::with_defaults(480 * 44_100, 6 * 44_100);
-        let route = tune.plan(&Wish { crossfade: Some(frames), ..wish }).unwrap();
+        let route = tune.plan(&Wish { crossfade: Some(frames), ..seconds(480, 6) }).unwrap();
         let mut expected = files::wav_header(&recording, 21_042_571).unwrap();
         recording.play(&route, |buffer| expected.write_all(&files::wav_data(buffer))).unwrap();
         assert!(read("b.wav") == expected, "{options}");
@@ -154,19 +156,6 @@ fn a_bad_setting_is_explained_and_nothing_is_written() {
 }
 
 #[test]
-fn the_recording_is_not_replaced_by_the_longer_tune() {
-    let folder = demo_folder("input");
-    let recording = fs::read(folder.join("a.wav")).unwrap();
-    let answer = run(&folder, "stretch a.wav a.marks 480 6 a.wav");
-    assert!(fs::read(folder.join("a.wav")).unwrap() == recording);
-    assert_eq!(
-        answer.unwrap_err(),
-        "a.wav is the recording, which would be lost, so name another output\n"
-    );
-    fs::remove_dir_all(folder).unwrap();
-}
-
-#[test]
 fn sound_that_is_piped_on_has_no_printed_lines_in_it() {
     let folder = demo_folder("pipe");
     let lines = run(&folder, "stretch a.wav a.marks 480 6 b.wav").unwrap();
@@ -190,26 +179,32 @@ fn neither_input_is_changed_under_any_name() {
         symlink(input, folder.join(&soft)).unwrap();
         fs::hard_link(&path, folder.join(&hard)).unwrap();
 
-        let refuse = |command: &mut Command| {
+        let refuse = |command: &mut Command, why: String| {
             let output = command.output().unwrap();
             assert!(inputs() == before, "{command:?} changed {what}");
             assert_eq!(output.status.code(), Some(1));
-            assert!(String::from_utf8(output.stderr).unwrap().contains(what));
+            assert_eq!(String::from_utf8(output.stderr).unwrap(), why);
         };
+        let lost =
+            |out: &str| format!("{out} is {what}, which would be lost, so name another output\n");
         let (dotted, linked) = (format!("./{input}"), format!("here/{input}"));
         for name in [input, &dotted, &linked, &soft, &hard] {
-            refuse(&mut command(&folder, &format!("stretch a.wav a.marks 480 6 {name}")));
+            refuse(
+                &mut command(&folder, &format!("stretch a.wav a.marks 480 6 {name}")),
+                lost(name),
+            );
             let inputs = "a.wav a.marks".replace(input, name);
-            refuse(&mut command(&folder, &format!("stretch {inputs} 480 6 {input}")));
+            refuse(&mut command(&folder, &format!("stretch {inputs} 480 6 {input}")), lost(input));
         }
-        refuse(command(&folder, "stretch a.wav a.marks 480 6").arg(&path));
+        let absolute = path.to_str().unwrap();
+        refuse(command(&folder, "stretch a.wav a.marks 480 6").arg(absolute), lost(absolute));
 
         // Standard output can be sent to an input too, with the sound or with the printed lines.
-        for out in ["/dev/stdout", "b.wav"] {
+        let spoiled = format!("standard output would spoil {what}, so send it elsewhere\n");
+        for (out, why) in [("/dev/stdout", lost("/dev/stdout")), ("b.wav", spoiled)] {
             let appended = fs::File::options().append(true).open(&path).unwrap();
-            refuse(
-                command(&folder, &format!("stretch a.wav a.marks 480 6 {out}")).stdout(appended),
-            );
+            let line = format!("stretch a.wav a.marks 480 6 {out}");
+            refuse(command(&folder, &line).stdout(appended), why);
         }
 
         let appended = fs::File::options().append(true).open(&path).unwrap();
