@@ -99,6 +99,66 @@ fn options_shape_the_route() {
 }
 
 #[test]
+fn a_tune_is_shortened_within_one_play_and_stretched_around_a_ban() {
+    let folder = demo_folder("lines");
+    for (rest, bytes, lines) in [
+        (
+            "120 6 b.wav --most-plays 1",
+            20_687_820,
+            "1:00  beat 180 to beat 372, difference 0.33\n1:57  end\n",
+        ),
+        (
+            "480 6 b.wav --ban 508:60",
+            84_282_556,
+            "2:27  beat 442 to beat 58, difference 0.26\n\
+             3:53  beat 318 to beat 190, difference 0.19\n\
+             5:16  beat 442 to beat 58, difference 0.26\n7:57  end\n",
+        ),
+    ] {
+        assert_eq!(run(&folder, &format!("stretch a.wav a.marks {rest}")).unwrap(), lines);
+        assert_eq!(fs::metadata(folder.join("b.wav")).unwrap().len(), bytes);
+    }
+    fs::remove_dir_all(folder).unwrap();
+}
+
+#[test]
+fn the_stricter_of_two_limits_holds_and_a_refusal_leaves_the_output_alone() {
+    let folder = demo_folder("twice");
+    fs::write(folder.join("b.wav"), "last week's tune").unwrap();
+    for options in [
+        "--most-plays 1 --most-plays 9",
+        "--most-plays 9 --most-plays 1",
+        "--max-difference 0.1 --max-difference 2",
+        "--max-difference 2 --max-difference 0.1",
+    ] {
+        let answer = run(&folder, &format!("stretch a.wav a.marks 350 3 b.wav {options}"));
+        assert_eq!(answer.unwrap_err(), "the nearest length is 3:00, or 180.813673 seconds\n");
+        assert_eq!(fs::read(folder.join("b.wav")).unwrap(), b"last week's tune");
+    }
+    fs::remove_dir_all(folder).unwrap();
+}
+
+#[test]
+fn marks_may_be_loosely_spaced_but_have_to_be_whole_frames() {
+    let folder = demo_folder("marks");
+    let read = |name| fs::read(folder.join(name)).unwrap();
+    let stretch = |marks, out| run(&folder, &format!("stretch a.wav {marks} 480 6 {out}"));
+    let marks = String::from_utf8(read("a.marks")).unwrap();
+
+    let loose: String = marks.lines().map(|line| format!("  {line} \r\n\r\n")).collect();
+    fs::write(folder.join("loose.marks"), &loose).unwrap();
+    assert_eq!(stretch("loose.marks", "c.wav").unwrap(), stretch("a.marks", "b.wav").unwrap());
+    assert!(read("c.wav") == read("b.wav"));
+
+    for rest in [marks, loose] {
+        fs::write(folder.join("bad.marks"), format!("1.5\n{rest}")).unwrap();
+        assert_eq!(stretch("bad.marks", "d.wav").unwrap_err(), "\"1.5\" isn't a mark\n");
+        assert!(!folder.join("d.wav").exists());
+    }
+    fs::remove_dir_all(folder).unwrap();
+}
+
+#[test]
 fn a_crossfade_changes_the_sound_and_not_what_is_printed() {
     let folder = demo_folder("crossfade");
     let read = |name| fs::read(folder.join(name)).unwrap();
