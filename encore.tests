@@ -116,7 +116,7 @@ test "the nearest length can be had, on any tune and with any tolerance" (seed: 
 const second = 100
 
 // 48 seconds of silence, with a beat every half second, in six phrases of 16 beats.
-fn plain() -> Tune {
+fn silence() -> Tune {
   beats: List<Size> = List.filled_by(96, beat => beat * second / 2)
   Tune.analyze(List.filled(48 * second, F32(0)), 1, second, beats, [0, 16, 32, 48, 64, 80])
 }
@@ -127,11 +127,11 @@ fn seconds(length: Size, tolerance: Size) -> Wish {
 
 test "a banned splice is planned around, and the other direction stays" {
   wish = Wish { ..seconds(88, 1), bans: [Splice { from: 85, to: 5 }] }
-  expect plain().jumps_for(wish).size == plain().jumps(0.35).size - 1
+  expect silence().jumps_for(wish).size == silence().jumps(0.35).size - 1
 
-  taken = plain().plan(wish).jumps
+  taken = silence().plan(wish).jumps
   expect taken.size == 2 and not taken.any(jump => jump.from >= 80 and jump.to < 16)
-  expect plain().plan(Wish { ..wish, bans: [Splice { from: 5, to: 85 }] }).jumps.size == 1
+  expect silence().plan(Wish { ..wish, bans: [Splice { from: 5, to: 85 }] }).jumps.size == 1
 }
 
 test "an approved splice is taken however it measures, as often as needed, and reported as it is" {
@@ -154,32 +154,32 @@ test "an approved splice is preferred to one that measures better" {
 
 test "with few enough splices a wish is refused, and the nearest keeps the limit" {
   wish = seconds(128, 1)
-  expect plain().plan(Wish { ..wish, most_splices: 2 }).jumps.size == 2
-  expect plain().plan(Wish { ..wish, most_splices: 1 }) fails OutOfReach { nearest: 8_800 }
-  expect plain().plan(Wish { ..wish, most_splices: 0 }) fails OutOfReach { nearest: 4_800 }
+  expect silence().plan(Wish { ..wish, most_splices: 2 }).jumps.size == 2
+  expect silence().plan(Wish { ..wish, most_splices: 1 }) fails OutOfReach { nearest: 8_800 }
+  expect silence().plan(Wish { ..wish, most_splices: 0 }) fails OutOfReach { nearest: 4_800 }
 }
 
 test "a ban and a limit on splices hold together" {
   wish = Wish { ..seconds(88, 1), bans: [Splice { from: 85, to: 5 }], most_splices: 1 }
-  expect plain().plan(wish) fails OutOfReach { nearest: 8_000 }
-  expect plain().plan(Wish { ..wish, bans: [Splice { from: 5, to: 85 }] }).jumps.size == 1
+  expect silence().plan(wish) fails OutOfReach { nearest: 8_000 }
+  expect silence().plan(Wish { ..wish, bans: [Splice { from: 5, to: 85 }] }).jumps.size == 1
 
-  taken = plain().plan(Wish { ..wish, most_splices: 2 }).jumps
+  taken = silence().plan(Wish { ..wish, most_splices: 2 }).jumps
   expect taken.size == 2 and not taken.any(jump => jump.from >= 80 and jump.to < 16)
 }
 
 test "with few enough plays a wish is refused, and the nearest can be had with as few" {
   wish = seconds(128, 1)
-  expect plain().plan(Wish { ..wish, most_plays: 3 }).frames() == 12_800
-  expect plain().plan(Wish { ..wish, most_plays: 2 }) fails OutOfReach { nearest: 8_800 }
-  expect plain().plan(Wish { ..seconds(88, 0), most_plays: 2 }).most_plays() == 2
-  expect plain().plan(Wish { ..wish, most_plays: 1 }) fails OutOfReach { nearest: 4_800 }
+  expect silence().plan(Wish { ..wish, most_plays: 3 }).frames() == 12_800
+  expect silence().plan(Wish { ..wish, most_plays: 2 }) fails OutOfReach { nearest: 8_800 }
+  expect silence().plan(Wish { ..seconds(88, 0), most_plays: 2 }).most_plays() == 2
+  expect silence().plan(Wish { ..wish, most_plays: 1 }) fails OutOfReach { nearest: 4_800 }
 }
 
 test "no plays at all is a bad setting, even for a wish that the recording meets" {
   wish = Wish { ..seconds(48, 1), most_plays: 0 }
-  expect plain().plan(wish) fails BadSetting.no_plays
-  expect plain().jumps_for(wish) fails BadSetting.no_plays
+  expect silence().plan(wish) fails BadSetting.no_plays
+  expect silence().jumps_for(wish) fails BadSetting.no_plays
 }
 
 // A pickup beat and six phrases with loose beats, and a wish with settings drawn at random.
@@ -227,6 +227,14 @@ fn reach(tune: Tune, wish: Wish) -> Size {
   tune.plan(wish).frames() catch OutOfReach(e) { e.nearest }
 }
 
+// Says that the wish's route came from the look for a smoother one.
+fn has_smoothed_route(tune: Tune, wish: Wish) -> Bool {
+  planned = tune.plan(wish) catch OutOfReach(_) { return false }
+  judged = as_judged(tune.jumps_for(wish), wish.approvals)
+  planner.is_smoothed(tune.grid, judged, tune.rate, wish.frames, wish.tolerance)
+    and planned.jumps == tune.plan(Wish { ..wish, most_plays: none, most_splices: none }).jumps
+}
+
 fn phrase_around(beat: Int, starts: [Size]) -> Int { starts.count(start => start <= beat) - 1 }
 
 test "whatever the settings, the nearest can be had, and a listener hears no rule broken" (
@@ -237,9 +245,11 @@ test "whatever the settings, the nearest can be had, and a listener hears no rul
   starts = tune.grid.phrase_starts
   frames = reach(tune, wish)
 
-  // The length of a route that a wide tolerance gave may take an eighth of a second to find again.
-  is_loosely_met = 5 <= wish.tolerance and (frames - wish.frames).abs() <= wish.tolerance
-  tolerance = if is_loosely_met { max(Int(slack), 5) } else { slack }
+  // Any length can be had to the frame, unless it came from the look for a smoother route.
+  leeway = if has_smoothed_route(tune, wish) { 5 } else { 0 }
+  expect tune.plan(Wish { ..wish, frames, tolerance: leeway }) succeeds
+
+  tolerance = max(Int(slack), leeway)
   output = render(tune.plan(Wish { ..wish, frames, tolerance }), samples)
   heard = output.filter_map(sample => tune.grid.beats.find_where(frame => F32(frame) == sample))
 
@@ -333,9 +343,9 @@ test "a crossfade is shortened where it would reach into the opening" {
 
 test "a crossfade of over a second is a bad setting, even for a wish that the recording meets" {
   wish = Wish { ..seconds(48, 1), crossfade: 101 }
-  expect plain().plan(wish) fails BadSetting.long_crossfade(101, 100)
-  expect plain().jumps_for(wish) fails BadSetting.long_crossfade(101, 100)
-  expect plain().plan(Wish { ..wish, crossfade: 100 }) succeeds
+  expect silence().plan(wish) fails BadSetting.long_crossfade(101, 100)
+  expect silence().jumps_for(wish) fails BadSetting.long_crossfade(101, 100)
+  expect silence().plan(Wish { ..wish, crossfade: 100 }) succeeds
 }
 
 test "whatever the settings, a crossfade changes only what's heard just before each splice" (

@@ -66,15 +66,22 @@ pub fn choose_jumps(
   goal = Goal { wanted, tolerance, rate }
   tick = Int(rate).ceil_div(ticks_per_second)
 
-  smooth = search(grid, jumps, goal, tick, [Lane.smoothest])
-  if smooth.rank.excess == 0 { return smoothed(smooth, grid, jumps, goal, tick) }
+  found = search_usual(grid, jumps, goal, tick)
+  if found.rank.excess == 0 { smoothed(found, grid, jumps, goal, tick) } else { found.taken }
+}
+
+fn search_usual(grid: Grid, jumps: [Jump], goal: Goal, tick: Size) -> Found {
+  claim is_ranked(result.taken, result.rank, goal, grid, jumps, tick)
+
+  narrow = search(grid, jumps, goal, tick, [Lane.smoothest])
+  if narrow.rank.excess == 0 { return narrow }
 
   wide = search(grid, jumps, goal, tick, [Lane.smoothest, :earliest, :latest])
-  if wide.rank.excess == 0 { return smoothed(wide, grid, jumps, goal, tick) }
+  if wide.rank.excess == 0 { return wide }
 
-  // The second search's routes can be rougher, which a gain too small to notice isn't worth.
-  is_close = 2 * (smooth.rank.excess + tolerance) < tick
-  if not is_close and wide.rank.beats(smooth.rank) { wide.taken } else { smooth.taken }
+  // The wide search's routes can be rougher, which a gain too small to notice isn't worth.
+  is_close = 2 * (narrow.rank.excess + goal.tolerance) < tick
+  if not is_close and wide.rank.beats(narrow.rank) { wide } else { narrow }
 }
 
 data Found { taken: List<Size>, rank: Rank }

@@ -158,6 +158,19 @@ fn planned_length(grid: Grid, jumps: [Jump], wanted: Size, tolerance: Size) -> I
   grid.frames + taken.sum(next => grid.beats[next.from] - grid.beats[next.to])
 }
 
+// Says that `choose_jumps` has its route from the look for a smoother one.
+pub fn is_smoothed(
+  grid: Grid,
+  jumps: [Jump],
+  frames_per_second: SampleRate,
+  wanted: Size,
+  tolerance: Size,
+) -> Bool {
+  goal = Goal { wanted, tolerance, rate: frames_per_second }
+  usual = search_usual(grid, jumps, goal, Int(frames_per_second).ceil_div(4))
+  choose_jumps(grid, jumps, frames_per_second, wanted, tolerance) != usual.taken
+}
+
 test "with uneven beats, no route is nearer, unless the miss is within an eighth of a second" (
   seed: u32,
 ) {
@@ -171,8 +184,8 @@ test "with uneven beats, no route is nearer, unless the miss is within an eighth
     length = planned_length(grid, jumps, wanted, tolerance)
     expect (length - wanted).abs() <= max(least, max(tolerance, 12))
 
-    // The nearest length can be had to the frame, unlike one that a second look found smoother.
-    slack = if tolerance == 0 or (length - wanted).abs() > tolerance { 0 } else { 12 }
+    // Any length can be had to the frame, unless it came from the look for a smoother route.
+    slack = if is_smoothed(grid, jumps, 100, wanted, tolerance) { 12 } else { 0 }
     expect (planned_length(grid, jumps, length, slack) - length).abs() <= slack
   }
 }
