@@ -13,7 +13,7 @@
 //
 // Either search can lose a far smoother route, so one that meets the wish is given a second look.
 
-part planner_facts, planner_limits, planner_plain, planner_smoothing
+part planner/facts, planner/limits, planner/plain, planner/smoothing
 
 import ./grid { Grid }
 import ./route { Jump, Route }
