@@ -13,23 +13,11 @@
 //
 // Either search can lose a far smoother route, so one that meets the wish is given a second look.
 
-part planner/facts, planner/limits, planner/plain, planner/smoothing
+part planner/course, planner/facts, planner/limits, planner/plain, planner/smoothing
 
 import ./grid { Grid }
 import ./route { Jump, Route }
 import ./sound { SampleRate }
-
-const ticks_per_second = 4
-
-// After a jump, the music plays on for at least one eight-count, so that it never stutters.
-const settling_beats = 8
-
-// Even a perfect jump costs this much on top of its difference. So a few long repeats are preferred
-// to one phrase that goes round and round.
-const jump_cost = 0.1
-
-// What it costs to miss the wanted length by a second, within the tolerance.
-const miss_cost = 0.02
 
 // Says that `taken` has positions in `jumps`, and that each jump has settled before the next.
 pub spec fn is_playable(taken: [Size], grid: Grid, jumps: [Jump], pause: Int) -> Bool {
@@ -63,73 +51,70 @@ pub fn choose_jumps(
   claim (grid.frames + added_by(result, grid, jumps) - wanted).abs()
     <= max(tolerance, (grid.frames - wanted).abs())
 
+  course = Course(grid, jumps, rate)
   goal = Goal { wanted, tolerance, rate }
-  tick = Int(rate).ceil_div(ticks_per_second)
-
-  found = search_usual(grid, jumps, goal, tick)
-  if found.rank.excess == 0 { smoothed(found, grid, jumps, goal, tick) } else { found.taken }
+  found = search_usual(course, goal)
+  if found.rank.excess == 0 { smoothed(found, course, goal) } else { found.taken }
 }
 
-fn search_usual(grid: Grid, jumps: [Jump], goal: Goal, tick: Size) -> Found {
-  claim is_ranked(result.taken, result.rank, goal, grid, jumps, tick)
+fn search_usual(course: Course, goal: Goal) -> Found {
+  claim is_ranked(result.taken, result.rank, goal, course)
 
-  narrow = search(grid, jumps, goal, tick, [Lane.smoothest])
+  narrow = search(course, goal, [Lane.smoothest])
   if narrow.rank.excess == 0 { return narrow }
 
-  wide = search(grid, jumps, goal, tick, [Lane.smoothest, :earliest, :latest])
+  wide = search(course, goal, [Lane.smoothest, :earliest, :latest])
   if wide.rank.excess == 0 { return wide }
 
   // The wide search's routes can be rougher, which a gain too small to notice isn't worth.
-  is_close = 2 * (narrow.rank.excess + goal.tolerance) < tick
+  is_close = 2 * (narrow.rank.excess + goal.tolerance) < course.tick
   if not is_close and wide.rank.beats(narrow.rank) { wide } else { narrow }
 }
 
-data Found { taken: List<Size>, rank: Rank }
-
 // The goal decides when to stop, but never which ways are followed. That's why a length that was
 // found for one wish is found again when it's asked for.
-fn search<n>(grid: Grid, jumps: [Jump], goal: Goal, tick: Size, lanes: [Lane; n]) -> Found {
-  claim is_ranked(result.taken, result.rank, goal, grid, jumps, tick)
+fn search<n>(course: Course, goal: Goal, lanes: [Lane; n]) -> Found {
+  claim is_ranked(result.taken, result.rank, goal, course)
 
-  exits = exits_by_beat(grid, jumps, tick)
-  var agenda = Agenda { beats: grid.beats.size, tick, lanes }, trail = List<Step>()
+  grid = course.grid
+  var agenda = Agenda { beats: grid.beats.size, tick: course.tick, lanes }, trail = List<Step>()
   var best = goal.rank(grid.frames, 0.0), last_step: Step? = none
   _ = agenda.offer(0, Way { time: grid.beats[0], cost: 0.0, step: none })
 
   while not agenda.rows.is_empty() {
     invariant is_trail(trail)
-    invariant agenda.is_sound(trail, grid, jumps, tick)
+    invariant agenda.is_sound(trail, course)
     invariant if last_step is some(last) { is_linked(last, trail) }
-    invariant is_ranked(taken_up_to(last_step), best, goal, grid, jumps, tick)
+    invariant is_ranked(taken_up_to(last_step), best, goal, course)
 
-    if goal.is_over(agenda.first_tick * tick, best) { break }
+    if goal.is_over(agenda.first_tick * course.tick, best) { break }
 
     for place in 0..agenda.rows[0].size {
       invariant is_trail(trail)
-      invariant agenda.is_sound(trail, grid, jumps, tick)
+      invariant agenda.is_sound(trail, course)
       invariant if last_step is some(last) { is_linked(last, trail) }
-      invariant is_ranked(taken_up_to(last_step), best, goal, grid, jumps, tick)
+      invariant is_ranked(taken_up_to(last_step), best, goal, course)
 
       way = agenda.rows[0][place] else continue
       beat = place / lanes.size
       prove identical(agenda.way_at(0, place), way)
-      prove leads_to(way, beat, trail, grid, jumps, tick)
+      prove leads_to(way, beat, trail, course)
       if beat + 1 < grid.beats.size {
         onward = Way { ..way, time: way.time + grid.beats[beat + 1] - grid.beats[beat] }
         _ = agenda.offer(beat + 1, onward)
       }
 
-      for exit in exits[beat] {
+      for exit in course.exits[beat] {
         invariant is_trail(trail)
-        invariant agenda.is_sound(trail, grid, jumps, tick)
+        invariant agenda.is_sound(trail, course)
         invariant if last_step is some(last) { is_linked(last, trail) }
-        invariant is_ranked(taken_up_to(last_step), best, goal, grid, jumps, tick)
-        invariant leads_to(way, beat, trail, grid, jumps, tick)
+        invariant is_ranked(taken_up_to(last_step), best, goal, course)
+        invariant leads_to(way, beat, trail, course)
 
         step = step_after(way, exit, trail)
-        prove is_exit(exit, beat, grid, jumps, tick)
-        prove is_playable(step.taken, grid, jumps, tick)
-        prove added_by(step.taken, grid, jumps) == way.time - exit.landing
+        prove course.is_exit(exit, beat)
+        prove course.can_play(step.taken)
+        prove course.added_by(step.taken) == way.time - exit.landing
         cost = way.cost + exit.cost
         rank = goal.rank(way.time + grid.frames - exit.landing, cost)
         if rank.beats(best) { (best, last_step) = (rank, step) }
@@ -144,50 +129,6 @@ fn search<n>(grid: Grid, jumps: [Jump], goal: Goal, tick: Size, lanes: [Lane; n]
   }
 
   Found { taken: retrace(trail, last_step), rank: best }
-}
-
-data Goal { wanted: Size, tolerance: Size, rate: SampleRate }
-
-// How good a whole route is. `excess` is the frames by which it's outside the tolerance.
-data Rank { excess: Int, cost: F64 }
-
-fn Goal.rank(self, frames: Int, cost: F64) -> Rank {
-  miss = (frames - @wanted).abs()
-  Rank { excess: max(miss - @tolerance, 0), cost: cost + miss_cost * F64(miss) / F64(@rate) }
-}
-
-// Past the wanted length, a search stops once even a route with no cost couldn't do better.
-fn Goal.is_over(self, now: Int, best: Rank) -> Bool {
-  now > @wanted and not @rank(now, 0.0).beats(best)
-}
-
-fn Rank.beats(self, other: Rank) -> Bool {
-  @excess < other.excess or (@excess == other.excess and @cost < other.cost)
-}
-
-fn cost_of(jump: Jump) -> F64 { jump_cost + F64(jump.difference) }
-
-// A jump, with the frame that it lands on, and the first beat from which another may follow.
-data Exit { jump: Size, cost: F64, landing: Size, settled: Size? }
-
-fn exits_by_beat(grid: Grid, jumps: [Jump], tick: Size) -> List<List<Exit>> {
-  claim result.size == grid.beats.size
-  claim every beat, leaving in result {
-    every exit in leaving { is_exit(exit, beat, grid, jumps, tick) }
-  }
-
-  var exits = List.filled(grid.beats.size, List<Exit>())
-  for at, jump in jumps {
-    landing = grid.beats[jump.to]
-
-    // However short the beats are, a jump has to lead to a later tick, or its way would be missed.
-    beat =
-      max(jump.to + settling_beats, grid.beats.partition_point(frame => frame < landing + tick))
-    settled: Size? = if beat < grid.beats.size { beat } else { none }
-    exits[jump.from].push(Exit { jump: at, cost: cost_of(jump), landing, settled })
-  }
-
-  exits
 }
 
 // One way to reach a beat: the frame at which it's due, and the last jump so far, in the trail.

@@ -167,7 +167,7 @@ pub fn is_smoothed(
   tolerance: Size,
 ) -> Bool {
   goal = Goal { wanted, tolerance, rate: frames_per_second }
-  usual = search_usual(grid, jumps, goal, Int(frames_per_second).ceil_div(4))
+  usual = search_usual(Course(grid, jumps, frames_per_second), goal)
   choose_jumps(grid, jumps, frames_per_second, wanted, tolerance) != usual.taken
 }
 
@@ -330,7 +330,7 @@ fn every_plain_length(plays: Size, splices: Int, grid: Grid, jumps: [Jump]) -> L
 // On tunes this small the first search misses nothing, so the plain one is called by itself.
 fn plain_length(limits: Limits, grid: Grid, jumps: [Jump], wanted: Size, miss: Int) -> Int {
   goal = Goal { wanted, tolerance: 0, rate: 100 }
-  taken = search_plain(limits, grid, jumps, goal, 25, miss).taken.map(at => jumps[at])
+  taken = search_plain(limits, Course(grid, jumps, 100), goal, miss).taken.map(at => jumps[at])
   grid.frames + taken.sum(next => grid.beats[next.from] - grid.beats[next.to])
 }
 
@@ -364,7 +364,7 @@ test "of two plain routes that are as long, the smoother is chosen if it keeps t
     (Limits { plays: 3, splices: 1 }, [1]),
   )
 
-  expect search_plain(limits, steady(), jumps, goal, 10, 0).taken == taken
+  expect search_plain(limits, Course(steady(), jumps, rate), goal, 0).taken == taken
 }
 
 // A tune in 24 eight-counts with loose beats, and a jump from each to each other one.
@@ -423,8 +423,9 @@ test "dropping the ways that have too few splices left changes no route" (seed: 
   for step in 1..6 {
     wanted = (step * 1_000 + Int(seed) % 1_000) * grid.frames / 1_000
     goal = Goal { wanted, tolerance: [0, 12, 50][step % 3], rate: 100 }
-    (all, _) = search_within(limits, grid, jumps, goal, 25, wanted)
-    (hopeful, _) = search_within(limits, grid, jumps, goal, 25, goal.tolerance + all.rank.excess)
+    (all, _) = search_within(limits, Course(grid, jumps, 100), goal, wanted)
+    (hopeful, _) =
+      search_within(limits, Course(grid, jumps, 100), goal, goal.tolerance + all.rank.excess)
     expect hopeful.taken == all.taken
   }
 }

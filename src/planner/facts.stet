@@ -2,6 +2,22 @@
 
 part of planner
 
+spec fn Course.can_play(self, taken: [Size]) -> Bool { is_playable(taken, @grid, @jumps, @tick) }
+
+spec fn Course.added_by(self, taken: [Size]) -> Int { added_by(taken, @grid, @jumps) }
+
+spec fn Course.has_settled(self, jump: Jump, beat: Int) -> Bool {
+  has_settled(jump, beat, @grid, @tick)
+}
+
+spec fn Course.is_exit(self, exit: Exit, beat: Int) -> Bool {
+  @jumps.get(exit.jump) is some(jump)
+    and jump.from == beat
+    and jump.to < @grid.beats.size
+    and exit.landing == @grid.beats[jump.to]
+    and if exit.settled is some(settled) { @has_settled(jump, settled) }
+}
+
 spec fn taken_up_to(last: Step?) -> [Size] {
   if last is some(step) { step.taken } else { [] }
 }
@@ -19,31 +35,25 @@ spec fn is_trail(trail: [Step]) -> Bool {
   every step in trail { is_linked(step, trail) }
 }
 
-spec fn is_exit(exit: Exit, beat: Int, grid: Grid, jumps: [Jump], tick: Int) -> Bool {
-  jumps.get(exit.jump) is some(jump)
-    and jump.from == beat
-    and jump.to < grid.beats.size
-    and exit.landing == grid.beats[jump.to]
-    and if exit.settled is some(settled) { has_settled(jump, settled, grid, tick) }
-}
-
 // Says that a way's jumps do reach the beat at its time, and that another may follow there.
-spec fn leads_to(way: Way, beat: Int, trail: [Step], grid: Grid, jumps: [Jump], tick: Int) -> Bool {
+spec fn leads_to(way: Way, beat: Int, trail: [Step], course: Course) -> Bool {
   taken = taken_by(way.step, trail)
-  0 <= beat < grid.beats.size
+  0 <= beat < course.grid.beats.size
     and (if way.step is some(at) { at < trail.size })
-    and is_playable(taken, grid, jumps, tick)
-    and way.time == grid.beats[beat] + added_by(taken, grid, jumps)
-    and if taken.size > 0 { has_settled(jumps[taken[taken.size - 1]], beat, grid, tick) }
+    and course.can_play(taken)
+    and way.time == course.grid.beats[beat] + course.added_by(taken)
+    and if taken.size > 0 {
+      course.has_settled(course.jumps[taken[taken.size - 1]], beat)
+    }
 }
 
 spec fn Agenda.way_at(self, row: Int, place: Int) -> Way? {
   if 0 <= row < @rows.size and 0 <= place < @rows[row].size { @rows[row][place] } else { none }
 }
 
-spec fn Agenda.is_sound(self, trail: [Step], grid: Grid, jumps: [Jump], tick: Int) -> Bool {
+spec fn Agenda.is_sound(self, trail: [Step], course: Course) -> Bool {
   every row: Int, place: Int {
-    if @way_at(row, place) is some(way) { leads_to(way, place / n, trail, grid, jumps, tick) }
+    if @way_at(row, place) is some(way) { leads_to(way, place / n, trail, course) }
   }
 }
 
@@ -55,33 +65,19 @@ spec fn Waiting.way_at(self, row: Int, stop: Int, place: Int) -> Way? {
   }
 }
 
-spec fn Waiting.is_sound(
-  self,
-  stops: [Size],
-  trail: [Step],
-  grid: Grid,
-  jumps: [Jump],
-  tick: Int,
-) -> Bool {
+spec fn Waiting.is_sound(self, stops: [Size], trail: [Step], course: Course) -> Bool {
   every row: Int, stop: Int, place: Int {
     if @way_at(row, stop, place) is some(way) {
-      0 <= stop < stops.size and leads_to(way, stops[stop], trail, grid, jumps, tick)
+      0 <= stop < stops.size and leads_to(way, stops[stop], trail, course)
     }
   }
 }
 
 // Says that a rank is that of the route's real length, and no worse than the recording's own.
-spec fn is_ranked(
-  taken: [Size],
-  rank: Rank,
-  goal: Goal,
-  grid: Grid,
-  jumps: [Jump],
-  tick: Int,
-) -> Bool {
-  is_playable(taken, grid, jumps, tick)
-    and rank.excess == excess_of(grid.frames + added_by(taken, grid, jumps), goal)
-    and rank.excess <= excess_of(grid.frames, goal)
+spec fn is_ranked(taken: [Size], rank: Rank, goal: Goal, course: Course) -> Bool {
+  course.can_play(taken)
+    and rank.excess == excess_of(course.grid.frames + course.added_by(taken), goal)
+    and rank.excess <= excess_of(course.grid.frames, goal)
 }
 
 spec fn excess_of(frames: Int, goal: Goal) -> Int {
@@ -103,14 +99,14 @@ spec fn repeated(jump: Size, times: Int, rest: [Size]) -> [Size] {
 
 // Says that some jumps can be played and add so many frames, and that they begin at `beat` or
 // later.
-spec fn fits(taken: [Size], frames: Int, beat: Int, grid: Grid, jumps: [Jump], tick: Int) -> Bool {
-  is_playable(taken, grid, jumps, tick)
-    and added_by(taken, grid, jumps) == frames
-    and if taken.size > 0 { beat <= jumps[taken[0]].from < grid.beats.size }
+spec fn fits(taken: [Size], frames: Int, beat: Int, course: Course) -> Bool {
+  course.can_play(taken)
+    and course.added_by(taken) == frames
+    and if taken.size > 0 { beat <= course.jumps[taken[0]].from < course.grid.beats.size }
 }
 
-spec fn Plain.fits_from(self, beat: Int, grid: Grid, jumps: [Jump], tick: Int) -> Bool {
-  fits(taken_from(@first), @extra.frames, beat, grid, jumps, tick)
+spec fn Plain.fits_from(self, beat: Int, course: Course) -> Bool {
+  fits(taken_from(@first), @extra.frames, beat, course)
 }
 
 spec fn Plains.holds(self, plain: Plain) -> Bool {
@@ -119,34 +115,26 @@ spec fn Plains.holds(self, plain: Plain) -> Bool {
   }
 }
 
-spec fn Plains.all_fit(self, beat: Int, grid: Grid, jumps: [Jump], tick: Int) -> Bool {
+spec fn Plains.all_fit(self, beat: Int, course: Course) -> Bool {
   every plain: Plain {
-    if @holds(plain) { plain.fits_from(beat, grid, jumps, tick) }
+    if @holds(plain) { plain.fits_from(beat, course) }
   }
 }
 
 // A jump that may follow itself may go in front of any jumps that begin where it does, or later.
-proof fn repeats_fit(
-  at: Size,
-  times: Int,
-  rest: [Size],
-  frames: Int,
-  grid: Grid,
-  jumps: [Jump],
-  tick: Int,
-) {
-  require at < jumps.size, times >= 0, has_settled(jumps[at], jumps[at].from, grid, tick)
-  require fits(rest, frames, jumps[at].from, grid, jumps, tick)
+proof fn repeats_fit(at: Size, times: Int, rest: [Size], frames: Int, course: Course) {
+  require at < course.jumps.size,
+    times >= 0,
+    course.has_settled(course.jumps[at], course.jumps[at].from)
+  require fits(rest, frames, course.jumps[at].from, course)
   claim fits(
     repeated(at, times, rest),
-    frames + times * route.frames_added(jumps[at], grid),
-    jumps[at].from,
-    grid,
-    jumps,
-    tick,
+    frames + times * route.frames_added(course.jumps[at], course.grid),
+    course.jumps[at].from,
+    course,
   )
 
-  if times > 0 { repeats_fit(at, times - 1, rest, frames, grid, jumps, tick) }
+  if times > 0 { repeats_fit(at, times - 1, rest, frames, course) }
 }
 
 // Says that a route takes a jump some times, each of which adds `frames`, and goes on as another.
@@ -157,22 +145,22 @@ spec fn Plain.repeats_before(self, jump: Size, frames: Int, rest: Plain) -> Bool
     and @extra.frames == rest.extra.frames + repeat.times * frames
 }
 
-proof fn repeat_fits(plain: Plain, at: Size, grid: Grid, jumps: [Jump], tick: Int) {
-  require at < jumps.size, has_settled(jumps[at], jumps[at].from, grid, tick)
+proof fn repeat_fits(plain: Plain, at: Size, course: Course) {
+  require at < course.jumps.size, course.has_settled(course.jumps[at], course.jumps[at].from)
 
-  spec from = jumps[at].from
-  spec once = route.frames_added(jumps[at], grid)
+  spec from = course.jumps[at].from
+  spec once = route.frames_added(course.jumps[at], course.grid)
 
   claim every rest: Plain {
-    if rest.fits_from(from, grid, jumps, tick) and plain.repeats_before(at, once, rest) {
-      plain.fits_from(from, grid, jumps, tick)
+    if rest.fits_from(from, course) and plain.repeats_before(at, once, rest) {
+      plain.fits_from(from, course)
     }
   }
 
   if plain.first is some(repeat) {
     frames = plain.extra.frames - repeat.times * once
-    if fits(taken_from(repeat.next), frames, from, grid, jumps, tick) {
-      repeats_fit(at, repeat.times, taken_from(repeat.next), frames, grid, jumps, tick)
+    if fits(taken_from(repeat.next), frames, from, course) {
+      repeats_fit(at, repeat.times, taken_from(repeat.next), frames, course)
     }
   }
 }
@@ -195,26 +183,22 @@ spec fn Plains.only_adds_repeats(
   }
 }
 
-proof fn added_repeats_fit(
-  after: Plains,
-  before: Plains,
-  later: Plains,
-  at: Size,
-  grid: Grid,
-  jumps: [Jump],
-  tick: Int,
-) {
-  require at < jumps.size, has_settled(jumps[at], jumps[at].from, grid, tick)
-  require before.all_fit(jumps[at].to, grid, jumps, tick),
-    later.all_fit(jumps[at].from, grid, jumps, tick)
-  require after.only_adds_repeats(before, at, route.frames_added(jumps[at], grid), later)
-  claim after.all_fit(jumps[at].to, grid, jumps, tick)
+proof fn added_repeats_fit(after: Plains, before: Plains, later: Plains, at: Size, course: Course) {
+  require at < course.jumps.size, course.has_settled(course.jumps[at], course.jumps[at].from)
+  require before.all_fit(course.jumps[at].to, course), later.all_fit(course.jumps[at].from, course)
+  require after.only_adds_repeats(
+    before,
+    at,
+    route.frames_added(course.jumps[at], course.grid),
+    later,
+  )
+  claim after.all_fit(course.jumps[at].to, course)
 
   prove every plain: Plain {
     if after.holds(plain) and not before.holds(plain) {
-      plain.fits_from(jumps[at].from, grid, jumps, tick)
+      plain.fits_from(course.jumps[at].from, course)
     }
   } by {
-    repeat_fits(plain, at, grid, jumps, tick)
+    repeat_fits(plain, at, course)
   }
 }

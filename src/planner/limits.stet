@@ -52,26 +52,26 @@ pub fn choose_jumps_within(
   claim (grid.frames + added_by(result, grid, jumps) - wanted).abs()
     <= max(tolerance, (grid.frames - wanted).abs())
 
+  course = Course(grid, jumps, rate)
   goal = Goal { wanted, tolerance, rate }
-  tick = Int(rate).ceil_div(ticks_per_second)
 
-  listed = shortlist(limits, grid, jumps)
+  listed = shortlist(limits, course)
   few = listed.map(at => jumps[at])
-  (first, flanks) =
-    search_within(limits, grid, few, goal, tick, miss_by_one_jump(limits, grid, few, wanted, tick))
+  short = Course(grid, few, rate)
+  (first, flanks) = search_within(limits, short, goal, miss_by_one_jump(limits, short, wanted))
   taken = first.taken.map(at => listed[at])
 
   // Routes on both sides, less than a tick apart, are near enough. One near route wouldn't do,
   // since the wish may be for a length that the second search named. Such a length is never flanked
   // so closely, or one of the two would have been named in its place.
-  if first.rank.excess == 0 or flanks.above - tick < flanks.below { return taken }
+  if first.rank.excess == 0 or flanks.above - course.tick < flanks.below { return taken }
   if limits.plays is none and few.size == jumps.size { return taken }
 
   miss = tolerance + first.rank.excess
   second = if limits.plays is none {
-    search_within(limits, grid, jumps, goal, tick, miss).0
+    search_within(limits, course, goal, miss).0
   } else {
-    search_plain(limits, grid, jumps, goal, tick, miss)
+    search_plain(limits, course, goal, miss)
   }
 
   if second.rank.excess < first.rank.excess { second.taken } else { taken }
@@ -79,15 +79,16 @@ pub fn choose_jumps_within(
 
 // The positions of the jumps that the first search tries. Each is the smoothest of some that add
 // about as much, and the longest in each direction stay, so much the same lengths are within reach.
-fn shortlist(limits: Limits, grid: Grid, jumps: [Jump]) -> List<Size> {
-  claim every at in result { at < jumps.size }
+fn shortlist(limits: Limits, course: Course) -> List<Size> {
+  claim every at in result { at < course.jumps.size }
 
+  jumps = course.jumps
   var all: List<Size> = List.filled_by(jumps.size, at => at)
 
   // With a single splice, each jump is only tried once.
   if jumps.size <= shortlisted or not limits.allow_splices(2) { return all }
 
-  all.sort_by(at => frames_back(jumps[at], grid))
+  all.sort_by(at => course.frames_back(jumps[at]))
   var listed: List<Size> = [all[0], all[all.size - 1]]
   for part in 0..shortlisted {
     alike = all[part * all.size / shortlisted..(part + 1) * all.size / shortlisted]
@@ -97,8 +98,6 @@ fn shortlist(limits: Limits, grid: Grid, jumps: [Jump]) -> List<Size> {
   listed
 }
 
-fn frames_back(jump: Jump, grid: Grid) -> Int { grid.beats[jump.from] - grid.beats[jump.to] }
-
 // The nearest lengths that were found on each side of the wanted one.
 data Flanks { below: Int = Int.min_value(), above: Int = Int.max_value() }
 
@@ -107,12 +106,13 @@ fn Flanks.note(edit self, length: Int, wanted: Size) {
 }
 
 // How near the wish can be met by going round and round one repeat, if plays aren't limited.
-fn miss_by_one_jump(limits: Limits, grid: Grid, jumps: [Jump], wanted: Size, tick: Size) -> Int {
+fn miss_by_one_jump(limits: Limits, course: Course, wanted: Size) -> Int {
+  grid = course.grid
   lacking = max(wanted - grid.frames, 0)
   var miss = (wanted - grid.frames).abs()
-  for jump in jumps {
-    added = frames_back(jump, grid)
-    if jump.to + settling_beats > jump.from or added < tick { continue }
+  for jump in course.jumps {
+    added = course.frames_back(jump)
+    if jump.to + settling_beats > jump.from or added < course.tick { continue }
 
     times = min((lacking + added / 2) / added, limits.splices else Int.max_value())
     miss = min(miss, (grid.frames + times * added - wanted).abs())
@@ -135,16 +135,14 @@ fn Reach.splices_from(self, length: Int) -> Int { (@needed - length / @tick).cei
 // The look for a smoother route passes a `ceiling`, which limits cost in place of splices.
 fn search_within(
   limits: Limits,
-  grid: Grid,
-  jumps: [Jump],
+  course: Course,
   goal: Goal,
-  tick: Size,
   miss: Int,
   ceiling: Ceiling? = none,
 ) -> (Found, Flanks) {
-  claim is_ranked(result.0.taken, result.0.rank, goal, grid, jumps, tick)
+  claim is_ranked(result.0.taken, result.0.rank, goal, course)
 
-  exits = exits_by_beat(grid, jumps, tick)
+  Course { grid, jumps, tick, .. } = course
   stops = stops_of(jumps)
 
   var reach = Reach { tick, needed: 0, stride: 1 }, leads = List.filled(stops.size, 0)
@@ -153,7 +151,7 @@ fn search_within(
   if limits.plays is none {
     reach.needed = (goal.wanted - max(miss, max(goal.tolerance, tick))) / tick
     for jump in jumps {
-      reach.stride = max(reach.stride, frames_back(jump, grid).ceil_div(tick))
+      reach.stride = max(reach.stride, course.frames_back(jump).ceil_div(tick))
     }
 
     // The ways that meet in a tick are then those whose lengths are in the same tick.
@@ -172,15 +170,15 @@ fn search_within(
   // A row's ways may be due up to a tick early, and it takes another tick to see both flanks.
   while not waiting.rows.is_empty() and not goal.is_over((waiting.first_tick - 2) * tick, best) {
     invariant is_trail(trail)
-    invariant waiting.is_sound(stops, trail, grid, jumps, tick)
+    invariant waiting.is_sound(stops, trail, course)
     invariant if last_step is some(last) { is_linked(last, trail) }
-    invariant is_ranked(taken_up_to(last_step), best, goal, grid, jumps, tick)
+    invariant is_ranked(taken_up_to(last_step), best, goal, course)
 
     for stop, beat in stops {
       invariant is_trail(trail)
-      invariant waiting.is_sound(stops, trail, grid, jumps, tick)
+      invariant waiting.is_sound(stops, trail, course)
       invariant if last_step is some(last) { is_linked(last, trail) }
-      invariant is_ranked(taken_up_to(last_step), best, goal, grid, jumps, tick)
+      invariant is_ranked(taken_up_to(last_step), best, goal, course)
 
       var walks = waiting.remove(stop)
       walks.retain(walk => limits.allow_splices(walk.splices + 1))
@@ -195,28 +193,28 @@ fn search_within(
       spec kept = walks
       for walk in take walks {
         invariant is_trail(trail)
-        invariant waiting.is_sound(stops, trail, grid, jumps, tick)
+        invariant waiting.is_sound(stops, trail, course)
         invariant if last_step is some(last) { is_linked(last, trail) }
-        invariant is_ranked(taken_up_to(last_step), best, goal, grid, jumps, tick)
-        invariant every other in kept { leads_to(other.way, beat, trail, grid, jumps, tick) }
+        invariant is_ranked(taken_up_to(last_step), best, goal, course)
+        invariant every other in kept { leads_to(other.way, beat, trail, course) }
 
         way = walk.way
-        for exit in exits[beat] {
+        for exit in course.exits[beat] {
           invariant is_trail(trail)
-          invariant waiting.is_sound(stops, trail, grid, jumps, tick)
+          invariant waiting.is_sound(stops, trail, course)
           invariant if last_step is some(last) { is_linked(last, trail) }
-          invariant is_ranked(taken_up_to(last_step), best, goal, grid, jumps, tick)
-          invariant every other in kept { leads_to(other.way, beat, trail, grid, jumps, tick) }
-          invariant leads_to(way, beat, trail, grid, jumps, tick)
+          invariant is_ranked(taken_up_to(last_step), best, goal, course)
+          invariant every other in kept { leads_to(other.way, beat, trail, course) }
+          invariant leads_to(way, beat, trail, course)
 
           var tally = copy walk.tally
           landing = stop_from(jumps[exit.jump].to, stops)
           if edit tally is some(counts) { counts.jump(stop, landing) }
 
           step = step_after(way, exit, trail)
-          prove is_exit(exit, beat, grid, jumps, tick)
-          prove is_playable(step.taken, grid, jumps, tick)
-          prove added_by(step.taken, grid, jumps) == way.time - exit.landing
+          prove course.is_exit(exit, beat)
+          prove course.can_play(step.taken)
+          prove course.added_by(step.taken) == way.time - exit.landing
           cost = way.cost + exit.cost
           length = way.time + grid.frames - exit.landing
           if not is_blocked(tally) {

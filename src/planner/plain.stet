@@ -13,16 +13,10 @@ part of planner
 
 // It skips routes that are sure to miss by more than `miss` frames. Those never outdo the others,
 // so a length that was found for one wish is found again when it's asked for.
-fn search_plain(
-  limits: Limits,
-  grid: Grid,
-  jumps: [Jump],
-  goal: Goal,
-  tick: Size,
-  miss: Int,
-) -> Found {
-  claim is_ranked(result.taken, result.rank, goal, grid, jumps, tick)
+fn search_plain(limits: Limits, course: Course, goal: Goal, miss: Int) -> Found {
+  claim is_ranked(result.taken, result.rank, goal, course)
 
+  Course { grid, jumps, tick, .. } = course
   needed = (goal.wanted - miss - grid.frames) / tick
   last_row = (goal.wanted + miss - grid.frames) / tick
 
@@ -31,15 +25,15 @@ fn search_plain(
   var later = Plains { tick }, earlier = List.filled(grid.beats.size, Plains { tick })
   later.add(Plain { extra: Score { frames: 0, cost: 0.0, spent: 0.0 }, first: none })
 
-  for beat, leaving in reverse exits_by_beat(grid, jumps, tick) {
-    invariant later.all_fit(beat, grid, jumps, tick)
-    invariant every start, waiting in earlier { waiting.all_fit(start, grid, jumps, tick) }
+  for beat, leaving in reverse course.exits {
+    invariant later.all_fit(beat, course)
+    invariant every start, waiting in earlier { waiting.all_fit(start, course) }
 
     later.merge(replace(edit earlier[beat], Plains { tick }))
-    first_row = first_row_at(beat, needed, limits, grid, tick)
+    first_row = first_row_at(beat, needed, limits, course)
     for exit in leaving {
-      invariant later.all_fit(beat, grid, jumps, tick)
-      invariant every start, waiting in earlier { waiting.all_fit(start, grid, jumps, tick) }
+      invariant later.all_fit(beat, course)
+      invariant every start, waiting in earlier { waiting.all_fit(start, course) }
 
       if not (exit.settled is some(settled) and settled <= beat) { continue }
 
@@ -51,19 +45,19 @@ fn search_plain(
       }
 
       to = jumps[exit.jump].to
-      prove is_exit(exit, beat, grid, jumps, tick)
+      prove course.is_exit(exit, beat)
       spec before = earlier[to]
       earlier[to].add_repeats(exit.jump, once, later, limits, first_row, last_row)
-      proof added_repeats_fit(earlier[to], before, later, exit.jump, grid, jumps, tick)
+      proof added_repeats_fit(earlier[to], before, later, exit.jump, course)
     }
   }
 
   var best = goal.rank(grid.frames, 0.0), first: Frozen<Repeat>? = none
   for row in later.rows {
-    invariant is_ranked(taken_from(first), best, goal, grid, jumps, tick)
+    invariant is_ranked(taken_from(first), best, goal, course)
 
     for plain in row {
-      invariant is_ranked(taken_from(first), best, goal, grid, jumps, tick)
+      invariant is_ranked(taken_from(first), best, goal, course)
 
       prove later.holds(plain)
       rank = goal.rank(grid.frames + plain.extra.frames, plain.extra.cost)
@@ -76,10 +70,10 @@ fn search_plain(
 
 // The first row from which repeats before this beat could lead to the `needed` one. Each of them
 // may gain a row by rounding.
-fn first_row_at(beat: Size, needed: Int, limits: Limits, grid: Grid, tick: Size) -> Size {
+fn first_row_at(beat: Size, needed: Int, limits: Limits, course: Course) -> Size {
   plays = limits.plays else return 0
-  frames = (plays - 1).checked_mul(grid.beats[beat]) else return 0
-  max(max(needed - beat / settling_beats, 0) - frames / tick, 0)
+  frames = (plays - 1).checked_mul(course.grid.beats[beat]) else return 0
+  max(max(needed - beat / settling_beats, 0) - frames / course.tick, 0)
 }
 
 // A plain route, by what it adds to the tune and the first of its repeats.

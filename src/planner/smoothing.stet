@@ -10,14 +10,14 @@ part of planner
 // It only looks for routes that cost less than this share of the one in hand.
 const worthwhile_share = 2.0 / 3.0
 
-fn smoothed(found: Found, grid: Grid, jumps: [Jump], goal: Goal, tick: Size) -> List<Size> {
-  proved require is_ranked(found.taken, found.rank, goal, grid, jumps, tick)
+fn smoothed(found: Found, course: Course, goal: Goal) -> List<Size> {
+  proved require is_ranked(found.taken, found.rank, goal, course)
   proved require found.rank.excess == 0
-  claim is_playable(result, grid, jumps, tick)
-  claim excess_of(grid.frames + added_by(result, grid, jumps), goal) == 0
+  claim course.can_play(result)
+  claim excess_of(course.grid.frames + course.added_by(result), goal) == 0
 
   // Both of the ways that are kept around another could miss a narrower tolerance.
-  if goal.tolerance < tick / 2 { return found.taken }
+  if goal.tolerance < course.tick / 2 { return found.taken }
 
   var ceiling = Ceiling {
     goal,
@@ -25,16 +25,16 @@ fn smoothed(found: Found, grid: Grid, jumps: [Jump], goal: Goal, tick: Size) -> 
     per_frame: F64.max_value(),
   }
 
-  for jump in jumps {
-    added = frames_back(jump, grid)
+  for jump in course.jumps {
+    added = course.frames_back(jump)
     if added > 0 {
       ceiling.per_frame = min(ceiling.per_frame, cost_of(jump) / F64(added))
     }
   }
 
-  if ceiling.rules_out(grid.frames, 0.0) { return found.taken }
+  if ceiling.rules_out(course.grid.frames, 0.0) { return found.taken }
 
-  (other, _) = search_within(Limits {}, grid, jumps, goal, tick, goal.tolerance, ceiling)
+  (other, _) = search_within(Limits {}, course, goal, goal.tolerance, ceiling)
   if other.rank.beats(found.rank) { other.taken } else { found.taken }
 }
 
