@@ -13,7 +13,7 @@
 //
 // Either search can lose a far smoother route, so one that meets the wish is given a second look.
 
-part planner/course, planner/facts, planner/limits, planner/plain, planner/smoothing
+part planner/course, planner/facts, planner/limits, planner/plain, planner/smoothing, planner/trail
 
 import ./grid { Grid }
 import ./route { Jump, Route }
@@ -77,89 +77,42 @@ fn search<n>(course: Course, goal: Goal, lanes: [Lane; n]) -> Found {
   claim is_ranked(result.taken, result.rank, goal, course)
 
   grid = course.grid
-  var agenda = Agenda { beats: grid.beats.size, tick: course.tick, lanes }, trail = List<Step>()
-  var best = goal.rank(grid.frames, 0.0), last_step: Step? = none
-  _ = agenda.offer(0, Way { time: grid.beats[0], cost: 0.0, step: none })
+  var agenda = Agenda { beats: grid.beats.size, tick: course.tick, lanes }
+  var trail = Trail(course, goal)
+  _ = agenda.offer(0, trail.first_way())
 
   while not agenda.rows.is_empty() {
-    invariant is_trail(trail)
-    invariant agenda.is_sound(trail, course)
-    invariant if last_step is some(last) { is_linked(last, trail) }
-    invariant is_ranked(taken_up_to(last_step), best, goal, course)
+    invariant agenda.is_sound(trail)
 
-    if goal.is_over(agenda.first_tick * course.tick, best) { break }
+    if trail.is_over_at(agenda.first_tick) { break }
 
     for place in 0..agenda.rows[0].size {
-      invariant is_trail(trail)
-      invariant agenda.is_sound(trail, course)
-      invariant if last_step is some(last) { is_linked(last, trail) }
-      invariant is_ranked(taken_up_to(last_step), best, goal, course)
+      invariant agenda.is_sound(trail)
 
       way = agenda.rows[0][place] else continue
       beat = place / lanes.size
       prove identical(agenda.way_at(0, place), way)
-      prove leads_to(way, beat, trail, course)
+      prove trail.leads_to(way, beat)
       if beat + 1 < grid.beats.size {
         onward = Way { ..way, time: way.time + grid.beats[beat + 1] - grid.beats[beat] }
         _ = agenda.offer(beat + 1, onward)
       }
 
       for exit in course.exits[beat] {
-        invariant is_trail(trail)
-        invariant agenda.is_sound(trail, course)
-        invariant if last_step is some(last) { is_linked(last, trail) }
-        invariant is_ranked(taken_up_to(last_step), best, goal, course)
-        invariant leads_to(way, beat, trail, course)
+        invariant agenda.is_sound(trail)
+        invariant trail.leads_to(way, beat)
 
-        step = step_after(way, exit, trail)
-        prove course.is_exit(exit, beat)
-        prove course.can_play(step.taken)
-        prove course.added_by(step.taken) == way.time - exit.landing
-        cost = way.cost + exit.cost
-        rank = goal.rank(way.time + grid.frames - exit.landing, cost)
-        if rank.beats(best) { (best, last_step) = (rank, step) }
-
-        settled = exit.settled else continue
-        onward = Way { time: way.time + grid.beats[settled] - exit.landing, cost, step: trail.size }
-        if agenda.offer(settled, onward) { trail.push(step) }
+        leap = trail.leap(way, exit)
+        trail.consider(leap)
+        settled = leap.settled else continue
+        if agenda.offer(settled, trail.way_after(leap, settled)) { trail.extend(leap) }
       }
     }
 
     agenda.advance()
   }
 
-  Found { taken: retrace(trail, last_step), rank: best }
-}
-
-// One way to reach a beat: the frame at which it's due, and the last jump so far, in the trail.
-data Way { time: Size, cost: F64, step: Size? }
-
-// A jump that a way took, and where the one before it is in the trail. Proofs also see all the
-// jumps up to this one.
-data Step { jump: Size, before: Size?, taken: ProofOnly<List<Size>> }
-
-fn step_after(way: Way, exit: Exit, trail: [Step]) -> Step {
-  Step {
-    jump: exit.jump,
-    before: way.step,
-    taken: proof_only(taken_by(way.step, trail) + [exit.jump]),
-  }
-}
-
-fn retrace(trail: [Step], last: Step?) -> List<Size> {
-  proved require is_trail(trail) and if last is some(step) { is_linked(step, trail) }
-  claim result == taken_up_to(last)
-
-  var taken = List<Size>(), next = last
-  while next is some(step) {
-    invariant if next is some(due) { is_linked(due, trail) }
-    invariant taken_up_to(next) + taken.reversed() == taken_up_to(last)
-
-    taken.push(step.jump)
-    next = step.before.map(at => trail[at])
-  }
-
-  taken.reversed()
+  trail.best_route()
 }
 
 // Which to keep, of the ways that reach a beat in the same tick.

@@ -62,11 +62,6 @@ fn Goal.rank(self, frames: Int, cost: F64) -> Rank {
   Rank { excess: max(miss - @tolerance, 0), cost: cost + miss_cost * F64(miss) / F64(@rate) }
 }
 
-// Past the wanted length, a search stops once even a route with no cost couldn't do better.
-fn Goal.is_over(self, now: Int, best: Rank) -> Bool {
-  now > @wanted and not @rank(now, 0.0).beats(best)
-}
-
 fn Rank.beats(self, other: Rank) -> Bool {
   @excess < other.excess or (@excess == other.excess and @cost < other.cost)
 }

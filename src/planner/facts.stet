@@ -22,38 +22,43 @@ spec fn taken_up_to(last: Step?) -> [Size] {
   if last is some(step) { step.taken } else { [] }
 }
 
-spec fn taken_by(position: Size?, trail: [Step]) -> [Size] {
-  if position is some(at) and at < trail.size { trail[at].taken } else { [] }
+spec fn taken_by(position: Size?, steps: [Step]) -> [Size] {
+  if position is some(at) and at < steps.size { steps[at].taken } else { [] }
 }
 
-spec fn is_linked(step: Step, trail: [Step]) -> Bool {
-  (if step.before is some(at) { at < trail.size })
-    and step.taken == taken_by(step.before, trail) + [step.jump]
-}
-
-spec fn is_trail(trail: [Step]) -> Bool {
-  every step in trail { is_linked(step, trail) }
+spec fn is_linked(step: Step, steps: [Step]) -> Bool {
+  (if step.before is some(at) { at < steps.size })
+    and step.taken == taken_by(step.before, steps) + [step.jump]
 }
 
 // Says that a way's jumps do reach the beat at its time, and that another may follow there.
-spec fn leads_to(way: Way, beat: Int, trail: [Step], course: Course) -> Bool {
-  taken = taken_by(way.step, trail)
-  0 <= beat < course.grid.beats.size
-    and (if way.step is some(at) { at < trail.size })
-    and course.can_play(taken)
-    and way.time == course.grid.beats[beat] + course.added_by(taken)
+spec fn Trail.leads_to(self, way: Way, beat: Int) -> Bool {
+  taken = taken_by(way.step, @steps)
+  0 <= beat < @course.grid.beats.size
+    and (if way.step is some(at) { at < @steps.size })
+    and @course.can_play(taken)
+    and way.time == @course.grid.beats[beat] + @course.added_by(taken)
     and if taken.size > 0 {
-      course.has_settled(course.jumps[taken[taken.size - 1]], beat)
+      @course.has_settled(@course.jumps[taken[taken.size - 1]], beat)
     }
+}
+
+// Says that a leap's jumps make a route of its length, and that another may follow where it says.
+spec fn Trail.admits(self, leap: Leap) -> Bool {
+  is_linked(leap.step, @steps)
+    and leap.step.jump < @course.jumps.size
+    and @course.can_play(leap.step.taken)
+    and leap.length == @course.grid.frames + @course.added_by(leap.step.taken)
+    and if leap.settled is some(beat) { @course.has_settled(@course.jumps[leap.step.jump], beat) }
 }
 
 spec fn Agenda.way_at(self, row: Int, place: Int) -> Way? {
   if 0 <= row < @rows.size and 0 <= place < @rows[row].size { @rows[row][place] } else { none }
 }
 
-spec fn Agenda.is_sound(self, trail: [Step], course: Course) -> Bool {
+spec fn Agenda.is_sound(self, trail: Trail) -> Bool {
   every row: Int, place: Int {
-    if @way_at(row, place) is some(way) { leads_to(way, place / n, trail, course) }
+    if @way_at(row, place) is some(way) { trail.leads_to(way, place / n) }
   }
 }
 
@@ -65,10 +70,10 @@ spec fn Waiting.way_at(self, row: Int, stop: Int, place: Int) -> Way? {
   }
 }
 
-spec fn Waiting.is_sound(self, stops: [Size], trail: [Step], course: Course) -> Bool {
+spec fn Waiting.is_sound(self, stops: [Size], trail: Trail) -> Bool {
   every row: Int, stop: Int, place: Int {
     if @way_at(row, stop, place) is some(way) {
-      0 <= stop < stops.size and leads_to(way, stops[stop], trail, course)
+      0 <= stop < stops.size and trail.leads_to(way, stops[stop])
     }
   }
 }

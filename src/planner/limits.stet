@@ -158,27 +158,20 @@ fn search_within(
     leads = stops.map(beat => (grid.frames - grid.beats[beat]) % tick)
   }
 
-  var waiting = Waiting { leads, tick }, trail = List<Step>()
-  var best = goal.rank(grid.frames, 0.0), last_step: Step? = none
+  var waiting = Waiting { leads, tick }, trail = Trail(course, goal)
   var flanks = Flanks {}, budget = first_budget
   waiting.add(0, Walk {
-    way: Way { time: grid.beats[stops[0]], cost: 0.0, step: none },
+    way: trail.first_way(),
     splices: 0,
     tally: limits.plays.map(most => Tally { most, plays: List.filled(stops.size, 0) }),
   })
 
   // A row's ways may be due up to a tick early, and it takes another tick to see both flanks.
-  while not waiting.rows.is_empty() and not goal.is_over((waiting.first_tick - 2) * tick, best) {
-    invariant is_trail(trail)
-    invariant waiting.is_sound(stops, trail, course)
-    invariant if last_step is some(last) { is_linked(last, trail) }
-    invariant is_ranked(taken_up_to(last_step), best, goal, course)
+  while not waiting.rows.is_empty() and not trail.is_over_at(waiting.first_tick - 2) {
+    invariant waiting.is_sound(stops, trail)
 
     for stop, beat in stops {
-      invariant is_trail(trail)
-      invariant waiting.is_sound(stops, trail, course)
-      invariant if last_step is some(last) { is_linked(last, trail) }
-      invariant is_ranked(taken_up_to(last_step), best, goal, course)
+      invariant waiting.is_sound(stops, trail)
 
       var walks = waiting.remove(stop)
       walks.retain(walk => limits.allow_splices(walk.splices + 1))
@@ -192,54 +185,39 @@ fn search_within(
 
       spec kept = walks
       for walk in take walks {
-        invariant is_trail(trail)
-        invariant waiting.is_sound(stops, trail, course)
-        invariant if last_step is some(last) { is_linked(last, trail) }
-        invariant is_ranked(taken_up_to(last_step), best, goal, course)
-        invariant every other in kept { leads_to(other.way, beat, trail, course) }
+        invariant waiting.is_sound(stops, trail)
+        invariant every other in kept { trail.leads_to(other.way, beat) }
 
         way = walk.way
         for exit in course.exits[beat] {
-          invariant is_trail(trail)
-          invariant waiting.is_sound(stops, trail, course)
-          invariant if last_step is some(last) { is_linked(last, trail) }
-          invariant is_ranked(taken_up_to(last_step), best, goal, course)
-          invariant every other in kept { leads_to(other.way, beat, trail, course) }
-          invariant leads_to(way, beat, trail, course)
+          invariant waiting.is_sound(stops, trail)
+          invariant every other in kept { trail.leads_to(other.way, beat) }
+          invariant trail.leads_to(way, beat)
 
           var tally = copy walk.tally
           landing = stop_from(jumps[exit.jump].to, stops)
           if edit tally is some(counts) { counts.jump(stop, landing) }
 
-          step = step_after(way, exit, trail)
-          prove course.is_exit(exit, beat)
-          prove course.can_play(step.taken)
-          prove course.added_by(step.taken) == way.time - exit.landing
-          cost = way.cost + exit.cost
-          length = way.time + grid.frames - exit.landing
+          leap = trail.leap(way, exit)
           if not is_blocked(tally) {
-            flanks.note(length, goal.wanted)
-            rank = goal.rank(length, cost)
-            if rank.beats(best) { (best, last_step) = (rank, step) }
+            flanks.note(leap.length, goal.wanted)
+            trail.consider(leap)
           }
 
-          if not limits.allow_splices(walk.splices + 1 + max(1, reach.splices_from(length))) {
-            continue
-          }
+          needed = max(1, reach.splices_from(leap.length))
+          if not limits.allow_splices(walk.splices + 1 + needed) { continue }
+          if ceiling is some(most) and most.rules_out(leap.length, leap.cost) { continue }
 
-          if ceiling is some(most) and most.rules_out(length, cost) { continue }
-
-          next = stop_from(exit.settled else continue, stops)
+          next = stop_from(leap.settled else continue, stops)
           if next == stops.size or not play(edit tally, landing, next) { continue }
 
-          time = way.time + grid.beats[stops[next]] - exit.landing
           waiting.add(next, Walk {
-            way: Way { time, cost, step: trail.size },
+            way: trail.way_after(leap, stops[next]),
             splices: walk.splices + 1,
             tally,
           })
 
-          trail.push(step)
+          trail.extend(leap)
         }
 
         var tally = take walk.tally
@@ -255,7 +233,7 @@ fn search_within(
     budget += budget_per_tick
   }
 
-  (Found { taken: retrace(trail, last_step), rank: best }, flanks)
+  (trail.best_route(), flanks)
 }
 
 // The first beat, and each one where a jump leaves or lands, in order.
