@@ -52,28 +52,19 @@ spec fn Trail.admits(self, leap: Leap) -> Bool {
     and if leap.settled is some(beat) { @course.has_settled(@course.jumps[leap.step.jump], beat) }
 }
 
-spec fn Agenda.way_at(self, row: Int, place: Int) -> Way? {
-  if 0 <= row < @rows.size and 0 <= place < @rows[row].size { @rows[row][place] } else { none }
-}
-
-spec fn Agenda.is_sound(self, trail: Trail) -> Bool {
-  every row: Int, place: Int {
-    if @way_at(row, place) is some(way) { trail.leads_to(way, place / n) }
-  }
-}
-
-spec fn Waiting.way_at(self, row: Int, stop: Int, place: Int) -> Way? {
-  if 0 <= row < @rows.size and 0 <= stop < @rows[row].size and 0 <= place < @rows[row][stop].size {
-    @rows[row][stop][place].way
+spec fn Agenda.way_at(self, row: Int, stop: Int, place: Int) -> Way? {
+  if 0 <= row < @rows.size and 0 <= stop < @rows[row].size {
+    @rows[row][stop].way_at(place)
   } else {
     none
   }
 }
 
-spec fn Waiting.is_sound(self, stops: [Size], trail: Trail) -> Bool {
+// Says that each way waits at a stop that it does reach.
+spec fn Agenda.is_sound(self, trail: Trail) -> Bool {
   every row: Int, stop: Int, place: Int {
     if @way_at(row, stop, place) is some(way) {
-      0 <= stop < stops.size and trail.leads_to(way, stops[stop])
+      0 <= stop < @stops.size and trail.leads_to(way, @stops[stop])
     }
   }
 }

@@ -158,22 +158,30 @@ fn search_within(
     leads = stops.map(beat => (grid.frames - grid.beats[beat]) % tick)
   }
 
-  var waiting = Waiting { leads, tick }, trail = Trail(course, goal)
+  var waiting = Agenda<Crowd> { stops }, trail = Trail(course, goal)
   var flanks = Flanks {}, budget = first_budget
-  waiting.add(0, Walk {
-    way: trail.first_way(),
-    splices: 0,
-    tally: limits.plays.map(most => Tally { most, plays: List.filled(stops.size, 0) }),
-  })
+  add_walk(
+    edit waiting,
+    0,
+    Walk {
+      way: trail.first_way(),
+      splices: 0,
+      tally: limits.plays.map(most => Tally { most, plays: List.filled(stops.size, 0) }),
+    },
+    leads,
+    tick,
+  )
 
   // A row's ways may be due up to a tick early, and it takes another tick to see both flanks.
   while not waiting.rows.is_empty() and not trail.is_over_at(waiting.first_tick - 2) {
-    invariant waiting.is_sound(stops, trail)
+    invariant waiting.is_sound(trail)
 
     for stop, beat in stops {
-      invariant waiting.is_sound(stops, trail)
+      invariant waiting.is_sound(trail)
 
-      var walks = waiting.remove(stop)
+      if waiting.rows[0].is_empty() { break }
+
+      var walks = replace(edit waiting.rows[0][stop].walks, [])
       walks.retain(walk => limits.allow_splices(walk.splices + 1))
       if limits.plays is none {
         drop_outdone(edit walks, walk => walk.score(is_cost_limited: ceiling is not none))
@@ -185,12 +193,12 @@ fn search_within(
 
       spec kept = walks
       for walk in take walks {
-        invariant waiting.is_sound(stops, trail)
+        invariant waiting.is_sound(trail)
         invariant every other in kept { trail.leads_to(other.way, beat) }
 
         way = walk.way
         for exit in course.exits[beat] {
-          invariant waiting.is_sound(stops, trail)
+          invariant waiting.is_sound(trail)
           invariant every other in kept { trail.leads_to(other.way, beat) }
           invariant trail.leads_to(way, beat)
 
@@ -211,11 +219,13 @@ fn search_within(
           next = stop_from(leap.settled else continue, stops)
           if next == stops.size or not play(edit tally, landing, next) { continue }
 
-          waiting.add(next, Walk {
-            way: trail.way_after(leap, stops[next]),
-            splices: walk.splices + 1,
-            tally,
-          })
+          add_walk(
+            edit waiting,
+            next,
+            Walk { way: trail.way_after(leap, stops[next]), splices: walk.splices + 1, tally },
+            leads,
+            tick,
+          )
 
           trail.extend(leap)
         }
@@ -223,13 +233,19 @@ fn search_within(
         var tally = take walk.tally
         if stop + 1 < stops.size and play(edit tally, stop, stop + 1) {
           time = way.time + grid.beats[stops[stop + 1]] - grid.beats[beat]
-          waiting.add(stop + 1, Walk { way: Way { ..way, time }, splices: walk.splices, tally })
+          add_walk(
+            edit waiting,
+            stop + 1,
+            Walk { way: Way { ..way, time }, splices: walk.splices, tally },
+            leads,
+            tick,
+          )
         }
       }
     }
 
     // Where beats are very short, a jump back can lead to the same row, which is then swept again.
-    if waiting.rows[0].all(walks => walks.is_empty()) { waiting.advance() }
+    if waiting.rows[0].all(crowd => crowd.walks.is_empty()) { waiting.advance() }
     budget += budget_per_tick
   }
 
@@ -349,46 +365,18 @@ fn winnow(edit walks: List<Walk>, width: Int) {
   })
 }
 
-// The walks that are yet to be followed. There's a row for each tick from `first_tick` on, which is
-// either empty or has a list for each stop.
-type Waiting {
-  // How many frames each stop's ticks are ahead of the playing time.
-  leads: List<Int>,
-  tick: Size,
-  first_tick: Size = 0,
-  rows: Deque<List<List<Walk>>> = Deque(),
+// All the walks that reach a stop in one tick.
+data Crowd { walks: List<Walk> }
+
+Crowd is Cell {
+  fn empty() -> Crowd { Crowd { walks: [] } }
+
+  spec fn way_at(self, place: Int) -> Way? {
+    if 0 <= place < @walks.size { @walks[place].way } else { none }
+  }
 }
 
-fn Waiting.add(edit self, stop: Size, take walk: Walk) {
-  claim every row: Int, at: Int, place: Int {
-    identical(@way_at(row, at, place), (old self).way_at(row, at, place))
-      or (at == stop and identical(@way_at(row, at, place), walk.way))
-  }
-
-  ticks_ahead = (walk.way.time + @leads[stop]) / @tick - @first_tick
-  while @rows.size <= ticks_ahead { @rows.push_back([]) }
-  edit row = @rows[ticks_ahead]
-  if row.is_empty() { row = List.filled(@leads.size, []) }
-  row[stop].push(walk)
-}
-
-// Takes out the walks that reach a stop in the first tick.
-fn Waiting.remove(edit self, stop: Size) -> List<Walk> {
-  claim every place, walk in result { identical((old self).way_at(0, stop, place), walk.way) }
-  claim every row: Int, at: Int, place: Int {
-    if @way_at(row, at, place) is some(way) { identical((old self).way_at(row, at, place), way) }
-  }
-
-  if @rows[0].is_empty() { [] } else { replace(edit @rows[0][stop], []) }
-}
-
-fn Waiting.advance(edit self) {
-  claim every row: Int, at: Int, place: Int {
-    if @way_at(row, at, place) is some(way) {
-      identical((old self).way_at(row + 1, at, place), way)
-    }
-  }
-
-  _ = @rows.pop_front()
-  @first_tick += 1
+// A stop's ticks are `leads[stop]` frames ahead of the playing time.
+fn add_walk(edit waiting: Agenda<Crowd>, stop: Size, take walk: Walk, leads: [Int], tick: Size) {
+  waiting.cell((walk.way.time + leads[stop]) / tick, stop).walks.push(walk)
 }

@@ -5,6 +5,11 @@ part of planner
 // One way to reach a beat: the frame at which it's due, and its last jump so far, in the trail.
 data Way { time: Size, cost: F64, step: Size? }
 
+// The same way, once it has played on from one beat to a later one.
+fn Course.play_on(self, way: Way, from: Size, to: Size) -> Way {
+  Way { ..way, time: way.time + @grid.beats[to] - @grid.beats[from] }
+}
+
 // A jump that a way took, and where the one before it is in the trail. Proofs also see all the
 // jumps up to this one.
 data Step { jump: Size, before: Size?, taken: ProofOnly<List<Size>> }
