@@ -12,7 +12,7 @@ part planner/facts
 part planner/limits
 part planner/plain
 part planner/smoothing
-part planner/trail
+part planner/sweep, planner/trail
 part planner/usual
 
 import ./grid { Grid }

@@ -69,6 +69,14 @@ spec fn Agenda.is_sound(self, trail: Trail) -> Bool {
   }
 }
 
+spec fn Sweep.brings(self, way: Way, stop: Int) -> Bool {
+  0 <= stop < @agenda.stops.size and @trail.leads_to(way, @agenda.stops[stop])
+}
+
+spec fn Sweep.brings_all(self, walks: [Walk<Used>], stop: Int) -> Bool {
+  every walk in walks { @brings(walk.way, stop) }
+}
+
 // Says that a rank is that of the route's real length, and no worse than the recording's own.
 spec fn is_ranked(taken: [Size], rank: Rank, goal: Goal, course: Course) -> Bool {
   course.can_play(taken)

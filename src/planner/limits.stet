@@ -8,7 +8,7 @@
 // There are too many such pasts to follow, so the search follows as many more as a budget allows,
 // and may miss a route.
 //
-// That's many more ways, so they only stop at the beats where a jump leaves or lands. And if there
+// If there
 // are very many jumps, it first tries only a shortlist of them. Where that isn't near enough, a
 // second search has them all. With a limit on plays, that one is the search for plain routes.
 
@@ -142,136 +142,69 @@ fn search_within(
 ) -> (Found, Flanks) {
   claim is_ranked(result.0.taken, result.0.rank, goal, course)
 
-  Course { grid, jumps, tick, .. } = course
-  stops = stops_of(jumps)
-
-  var reach = Reach { tick, needed: 0, stride: 1 }, leads = List.filled(stops.size, 0)
+  tick = course.tick
+  var reach = Reach { tick, needed: 0, stride: 1 }
 
   // With a limit on plays nothing is dropped, since all the ways share one budget.
   if limits.plays is none {
     reach.needed = (goal.wanted - max(miss, max(goal.tolerance, tick))) / tick
-    for jump in jumps {
+    for jump in course.jumps {
       reach.stride = max(reach.stride, course.frames_back(jump).ceil_div(tick))
     }
-
-    // The ways that meet in a tick are then those whose lengths are in the same tick.
-    leads = stops.map(beat => (grid.frames - grid.beats[beat]) % tick)
   }
 
-  var waiting = Agenda<Crowd> { stops }, trail = Trail(course, goal)
-  var flanks = Flanks {}, budget = first_budget
-  add_walk(
-    edit waiting,
-    0,
-    Walk {
-      way: trail.first_way(),
-      splices: 0,
-      tally: limits.plays.map(most => Tally { most, plays: List.filled(stops.size, 0) }),
-    },
-    leads,
-    tick,
-  )
+  stops = stops_of(course.jumps).size
+  nothing = Spending {
+    splices: 0,
+    tally: limits.plays.map(most => Tally { most, plays: List.filled(stops, 0) }),
+  }
 
-  // A row's ways may be due up to a tick early, and it takes another tick to see both flanks.
-  while not waiting.rows.is_empty() and not trail.is_over_at(waiting.first_tick - 2) {
-    invariant waiting.is_sound(trail)
-
-    for stop, beat in stops {
-      invariant waiting.is_sound(trail)
-
-      if waiting.rows[0].is_empty() { break }
-
-      var walks = replace(edit waiting.rows[0][stop].walks, [])
-      walks.retain(walk => limits.allow_splices(walk.splices + 1))
-      if limits.plays is none {
-        drop_outdone(edit walks, walk => walk.score(is_cost_limited: ceiling is not none))
-      } else {
-        winnow(edit walks, budget / budget_parts)
-      }
-
-      budget -= walks.size
-
-      spec kept = walks
-      for walk in take walks {
-        invariant waiting.is_sound(trail)
-        invariant every other in kept { trail.leads_to(other.way, beat) }
-
-        way = walk.way
-        for exit in course.exits[beat] {
-          invariant waiting.is_sound(trail)
-          invariant every other in kept { trail.leads_to(other.way, beat) }
-          invariant trail.leads_to(way, beat)
-
-          var tally = copy walk.tally
-          landing = stop_from(jumps[exit.jump].to, stops)
-          if edit tally is some(counts) { counts.jump(stop, landing) }
-
-          leap = trail.leap(way, exit)
-          if not is_blocked(tally) {
-            flanks.note(leap.length, goal.wanted)
-            trail.consider(leap)
-          }
-
-          needed = max(1, reach.splices_from(leap.length))
-          if not limits.allow_splices(walk.splices + 1 + needed) { continue }
-          if ceiling is some(most) and most.rules_out(leap.length, leap.cost) { continue }
-
-          next = stop_from(leap.settled else continue, stops)
-          if next == stops.size or not play(edit tally, landing, next) { continue }
-
-          add_walk(
-            edit waiting,
-            next,
-            Walk { way: trail.way_after(leap, stops[next]), splices: walk.splices + 1, tally },
-            leads,
-            tick,
-          )
-
-          trail.extend(leap)
-        }
-
-        var tally = take walk.tally
-        if stop + 1 < stops.size and play(edit tally, stop, stop + 1) {
-          time = way.time + grid.beats[stops[stop + 1]] - grid.beats[beat]
-          add_walk(
-            edit waiting,
-            stop + 1,
-            Walk { way: Way { ..way, time }, splices: walk.splices, tally },
-            leads,
-            tick,
-          )
-        }
-      }
+  var sweep = Sweep(course, goal, if limits.plays is none { :by_length } else { :by_time }, nothing)
+  var flanks = Flanks {}, followed = 0
+  while sweep.next_crowd() is some((stop, crowd)) {
+    var walks = take crowd
+    walks.retain(walk => limits.allow_splices(walk.used.splices + 1))
+    if limits.plays is none {
+      drop_outdone(edit walks, walk => walk_score(walk, is_cost_limited: ceiling is not none))
+    } else {
+      winnow(edit walks, (first_budget + sweep.rounds * budget_per_tick - followed) / budget_parts)
     }
 
-    // Where beats are very short, a jump back can lead to the same row, which is then swept again.
-    if waiting.rows[0].all(crowd => crowd.walks.is_empty()) { waiting.advance() }
-    budget += budget_per_tick
+    followed += walks.size
+    for walk in take walks {
+      for exit in course.exits[sweep.beat_at(stop)] {
+        var tally = copy walk.used.tally
+        landing = sweep.stop_from(course.jumps[exit.jump].to) else panic("a landing is a stop")
+        if edit tally is some(counts) { counts.jump(stop, landing) }
+
+        leap = sweep.trail.leap(walk.way, exit)
+        if not is_blocked(tally) {
+          flanks.note(leap.length, goal.wanted)
+          sweep.trail.consider(leap)
+        }
+
+        splices = walk.used.splices + 1
+        if not limits.allow_splices(splices + max(1, reach.splices_from(leap.length))) { continue }
+        if ceiling is some(most) and most.rules_out(leap.length, leap.cost) { continue }
+
+        next = sweep.stop_after(leap) else continue
+        if play(edit tally, landing, next) { sweep.land(leap, next, Spending { splices, tally }) }
+      }
+
+      var onward = take walk
+      if play(edit onward.used.tally, stop, stop + 1) { sweep.play_on(stop, onward) }
+    }
   }
 
-  (trail.best_route(), flanks)
+  (sweep.trail.best_route(), flanks)
 }
 
-// The first beat, and each one where a jump leaves or lands, in order.
-fn stops_of(jumps: [Jump]) -> List<Size> {
-  claim result.size > 0 and result.is_sorted()
+// What a walk has used of the limits. It only has a tally if plays are limited.
+data Spending { splices: Size, tally: Tally? }
 
-  var stops: List<Size> = [0]
-  for jump in jumps { stops.extend([jump.from, jump.to]) }
-  stops.sort()
-  stops.dedup()
-  stops
-}
-
-// The position of the first stop that isn't before this beat.
-fn stop_from(beat: Size, stops: [Size]) -> Size { stops.partition_point(stop => stop < beat) }
-
-// A way, and what it has used of the limits. It only has a tally if plays are limited.
-data Walk { way: Way, splices: Size, tally: Tally? }
-
-fn Walk.score(self, is_cost_limited: Bool) -> Score {
-  spent = if is_cost_limited { @way.cost } else { F64(@splices) }
-  Score { frames: @way.time, cost: @way.cost, spent }
+fn walk_score(walk: Walk<Spending>, is_cost_limited: Bool) -> Score {
+  spent = if is_cost_limited { walk.way.cost } else { F64(walk.used.splices) }
+  Score { frames: walk.way.time, cost: walk.way.cost, spent }
 }
 
 // What ways are compared by, where they meet in the same tick. `spent` is how much they've used of
@@ -347,12 +280,12 @@ fn is_blocked(tally: Tally?) -> Bool { tally is some(counts) and counts.is_block
 // With a limit on plays, keeps those worth following of the walks that reach a stop in the same
 // tick. That's each one that beats all before it in some lane, and the first `width` that have
 // played different beats.
-fn winnow(edit walks: List<Walk>, width: Int) {
+fn winnow(edit walks: List<Walk<Spending>>, width: Int) {
   claim every walk in walks {
     any other in old walks { identical(other.way, walk.way) }
   }
 
-  walks.sort_by(walk => (is_blocked(walk.tally), walk.splices, walk.way.cost))
+  walks.sort_by(walk => (is_blocked(walk.used.tally), walk.used.splices, walk.way.cost))
 
   var earliest = Int.max_value(), latest = -1, smoothest = F64.infinity(), seen = Set<u64>()
   walks.retain(walk => {
@@ -360,23 +293,7 @@ fn winnow(edit walks: List<Walk>, width: Int) {
     is_best = time < earliest or time > latest or cost < smoothest
     (earliest, latest, smoothest) = (min(earliest, time), max(latest, time), min(smoothest, cost))
 
-    is_new = walk.tally is some(tally) and seen.size < width and seen.add(tally.hash)
+    is_new = walk.used.tally is some(tally) and seen.size < width and seen.add(tally.hash)
     is_best or is_new
   })
-}
-
-// All the walks that reach a stop in one tick.
-data Crowd { walks: List<Walk> }
-
-Crowd is Cell {
-  fn empty() -> Crowd { Crowd { walks: [] } }
-
-  spec fn way_at(self, place: Int) -> Way? {
-    if 0 <= place < @walks.size { @walks[place].way } else { none }
-  }
-}
-
-// A stop's ticks are `leads[stop]` frames ahead of the playing time.
-fn add_walk(edit waiting: Agenda<Crowd>, stop: Size, take walk: Walk, leads: [Int], tick: Size) {
-  waiting.cell((walk.way.time + leads[stop]) / tick, stop).walks.push(walk)
 }
