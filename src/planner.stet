@@ -11,7 +11,10 @@ part planner/course
 part planner/facts
 part planner/limits
 part planner/plain
+part planner/plays
+part planner/score
 part planner/smoothing
+part planner/splices
 part planner/sweep, planner/trail
 part planner/usual
 

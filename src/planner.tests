@@ -419,13 +419,13 @@ test "with more jumps than the shortlist holds, a limit on splices misses no rou
 
 test "dropping the ways that have too few splices left changes no route" (seed: u32) {
   (grid, jumps) = loose_tune(seed)
-  limits = Limits { splices: Int(seed) / 7 % 12 }
+  course = Course(grid, jumps, 100)
+  most = Int(seed) / 7 % 12
   for step in 1..6 {
     wanted = (step * 1_000 + Int(seed) % 1_000) * grid.frames / 1_000
     goal = Goal { wanted, tolerance: [0, 12, 50][step % 3], rate: 100 }
-    (all, _) = search_within(limits, Course(grid, jumps, 100), goal, wanted)
-    (hopeful, _) =
-      search_within(limits, Course(grid, jumps, 100), goal, goal.tolerance + all.rank.excess)
+    (all, _) = search_splices(course, goal, most, wanted)
+    (hopeful, _) = search_splices(course, goal, most, goal.tolerance + all.rank.excess)
     expect hopeful.taken == all.taken
   }
 }

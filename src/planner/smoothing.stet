@@ -1,9 +1,9 @@
-// A second look at a wish that has been met, for a far smoother route.
+// The look for a far smoother route, once a wish has been met.
 //
-// The planner's searches keep few ways in each tick. So a smooth way that would have ended just
-// inside the tolerance can be lost, and leave only a route of many short repeats. Here a way only
-// gives up its place to ones that cost no more, so none is lost. That's affordable because most
-// ways can soon be seen to cost too much, and usually all of them can.
+// The narrow and wide searches keep few ways in each tick. So a smooth way that would have ended
+// just inside the tolerance can be lost, and leave only a route of many short repeats. Here a way
+// only gives up its place to ones that cost no more, so none is lost. That's affordable because
+// most ways can soon be seen to cost too much, and usually all of them can.
 
 part of planner
 
@@ -19,28 +19,52 @@ fn smoothed(found: Found, course: Course, goal: Goal) -> List<Size> {
   // Both of the ways that are kept around another could miss a narrower tolerance.
   if goal.tolerance < course.tick / 2 { return found.taken }
 
-  var ceiling = Ceiling {
-    goal,
-    cost: worthwhile_share * found.rank.cost,
-    per_frame: F64.max_value(),
-  }
+  ceiling = Ceiling(course, goal, worthwhile_share * found.rank.cost)
+  if ceiling.rules_out(course.grid.frames, 0.0) { return found.taken }
 
-  for jump in course.jumps {
-    added = course.frames_back(jump)
-    if added > 0 {
-      ceiling.per_frame = min(ceiling.per_frame, cost_of(jump) / F64(added))
+  other = search_smoother(course, goal, ceiling)
+  if other.rank.beats(found.rank) { other.taken } else { found.taken }
+}
+
+fn search_smoother(course: Course, goal: Goal, ceiling: Ceiling) -> Found {
+  claim is_ranked(result.taken, result.rank, goal, course)
+
+  // Only cost is limited, and a way has that already, so a walk carries nothing else.
+  var sweep = Sweep(course, goal, :by_length, ())
+  while sweep.next_crowd() is some((stop, crowd)) {
+    var walks = take crowd
+    drop_outdone(edit walks, walk => {
+      Score { frames: walk.way.time, cost: walk.way.cost, spent: walk.way.cost }
+    })
+
+    for walk in walks {
+      for exit in course.exits[sweep.beat_at(stop)] {
+        leap = sweep.trail.leap(walk.way, exit)
+        sweep.trail.consider(leap)
+        if ceiling.rules_out(leap.length, leap.cost) { continue }
+        if sweep.stop_after(leap) is some(next) { sweep.land(leap, next, ()) }
+      }
+
+      sweep.play_on(stop, walk)
     }
   }
 
-  if ceiling.rules_out(course.grid.frames, 0.0) { return found.taken }
-
-  (other, _) = search_within(Limits {}, course, goal, goal.tolerance, ceiling)
-  if other.rank.beats(found.rank) { other.taken } else { found.taken }
+  sweep.trail.best_route()
 }
 
 // The cost that a route has to stay under, and the least that any jump costs for a frame that it
 // adds.
 data Ceiling { goal: Goal, cost: F64, per_frame: F64 }
+
+fn Ceiling.new(course: Course, goal: Goal, cost: F64) -> Ceiling {
+  var per_frame = F64.max_value()
+  for jump in course.jumps {
+    added = course.frames_back(jump)
+    if added > 0 { per_frame = min(per_frame, cost_of(jump) / F64(added)) }
+  }
+
+  Ceiling { goal, cost, per_frame }
+}
 
 // Says that a route of this length and cost can't be made to meet the goal under the ceiling.
 fn Ceiling.rules_out(self, length: Int, cost: F64) -> Bool {
