@@ -32,6 +32,9 @@ type Course {
 data Exit { jump: Size, cost: F64, landing: Size, settled: Size? }
 
 fn Course.new(grid: Grid, jumps: [Jump], rate: SampleRate) -> Course {
+  claim result.grid == grid and identical(result.jumps, jumps)
+  claim result.tick == Int(rate).ceil_div(4)
+
   tick = Int(rate).ceil_div(ticks_per_second)
   var exits = List.filled(grid.beats.size, List<Exit>())
   for at, jump in jumps {

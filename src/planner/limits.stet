@@ -43,6 +43,8 @@ pub fn choose_jumps_within(
   }
 
   taken = first.taken.map(at => listed[at])
+  prove added_by(taken, grid, jumps) == added_by(first.taken, grid, few)
+  prove added_by(first.taken, grid, few) == short.added_by(first.taken)
 
   // Routes on both sides, less than a tick apart, are near enough. One near route wouldn't do,
   // since the wish may be for a length that a search of all the jumps named. Such a length is never

@@ -19,7 +19,7 @@ data Leap {
   step: Step,
   cost: F64,
   // How long its route is, if it now plays on to the end.
-  length: Int,
+  length: Size,
   // The first beat from which it may take another.
   settled: Size?,
 }

@@ -30,38 +30,52 @@ fn search_usual(course: Course, goal: Goal) -> Found {
 fn search_lanes<n>(course: Course, goal: Goal, lanes: [Lane; n]) -> Found {
   claim is_ranked(result.taken, result.rank, goal, course)
 
-  Course { grid, tick, .. } = course
-  var trail = Trail(course, goal)
-  var agenda = Agenda<Leaders<n>> { stops: List.filled_by(grid.beats.size, beat => beat) }
-  first = trail.first_way()
-  _ = agenda.cell(first.time / tick, 0).offer(first, lanes)
+  agenda = Agenda<Leaders<n>> { stops: List.filled_by(course.grid.beats.size, beat => beat) }
+  var race = Race { lanes, trail: Trail(course, goal), agenda }
+  _ = offer(edit race.agenda, race.trail.first_way(), 0, lanes, course.tick)
 
-  while not agenda.rows.is_empty() and not trail.is_over_at(agenda.first_tick) {
-    invariant agenda.is_sound(trail)
-
-    for beat in 0..agenda.rows[0].size {
-      for leader in copy agenda.rows[0][beat].ways {
-        way = leader else continue
-        if beat + 1 < grid.beats.size {
-          onward = course.play_on(way, beat, beat + 1)
-          _ = agenda.cell(onward.time / tick, beat + 1).offer(onward, lanes)
-        }
-
-        for exit in course.exits[beat] {
-          leap = trail.leap(way, exit)
-          trail.consider(leap)
-
-          settled = leap.settled else continue
-          landed = trail.way_after(leap, settled)
-          if agenda.cell(landed.time / tick, settled).offer(landed, lanes) { trail.extend(leap) }
-        }
+  while not race.agenda.rows.is_empty() and not race.trail.is_over_at(race.agenda.first_tick) {
+    for beat in 0..race.agenda.rows[0].size {
+      for lane in 0..n {
+        // The first way to arrive leads in every lane, so if one lane is empty they all are.
+        way = race.agenda.rows[0][beat].ways[lane] else break
+        prove identical(race.agenda.way_at(0, beat, lane), way)
+        race.follow(way, beat)
       }
     }
 
-    agenda.advance()
+    race.agenda.advance()
   }
 
-  trail.best_route()
+  race.trail.best_route()
+}
+
+// A search in which a way is only followed if it leads in some lane. Every beat is a stop.
+type Race<n> { lanes: [Lane; n], trail: Trail, agenda: Agenda<Leaders<n>> }
+  claim @agenda.stops.size == @trail.course.grid.beats.size
+  claim every stop, beat in @agenda.stops { beat == stop }
+  claim @agenda.is_sound(@trail)
+
+// Plays on to the next beat, and takes each jump that leaves from this one. This and `offer` are
+// inline, since calling them would take half as many instructions again.
+inline fn Race.follow(edit self, way: Way, beat: Size) {
+  proved require @trail.leads_to(way, beat)
+
+  course = @trail.course
+  if beat + 1 < course.grid.beats.size {
+    _ = offer(edit @agenda, course.play_on(way, beat, beat + 1), beat + 1, @lanes, course.tick)
+  }
+
+  for exit in course.exits[beat] {
+    invariant @agenda.is_sound(@trail) and @trail.leads_to(way, beat)
+
+    leap = @trail.leap(way, exit)
+    @trail.consider(leap)
+
+    settled = leap.settled else continue
+    onward = @trail.way_after(leap, settled)
+    if offer(edit @agenda, onward, settled, @lanes, course.tick) { @trail.extend(leap) }
+  }
 }
 
 // Which to keep, of the ways that reach a beat in the same tick.
@@ -87,15 +101,23 @@ Leaders<n> is Cell {
 }
 
 // Puts a way in each lane where it's the best so far, and says whether there was one.
-fn Leaders.offer(edit self, way: Way, lanes: [Lane; n]) -> Bool {
-  claim every at in 0..n {
-    identical(@ways[at], (old @ways)[at]) or (result and identical(@ways[at], way))
+inline fn offer<n>(
+  edit agenda: Agenda<Leaders<n>>,
+  way: Way,
+  beat: Size,
+  lanes: [Lane; n],
+  tick: Size,
+) -> Bool {
+  claim every row: Int, stop: Int, place: Int {
+    identical(agenda.way_at(row, stop, place), (old agenda).way_at(row, stop, place))
+      or (result and stop == beat and identical(agenda.way_at(row, stop, place), way))
   }
 
+  edit leaders = agenda.cell(way.time / tick, beat)
   var is_kept = false
   for at, lane in lanes {
-    if @ways[at] is some(rival) and not lane.prefers(way, rival) { continue }
-    @ways[at] = way
+    if leaders.ways[at] is some(rival) and not lane.prefers(way, rival) { continue }
+    leaders.ways[at] = way
     is_kept = true
   }
 
