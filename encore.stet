@@ -226,6 +226,7 @@ export fn Tune.plan(self, wish: Wish) -> Route fails OutOfReach | BadSetting {
     }
   }
 
+  // The top of src/planner.stet says which searches these calls run, and why.
   jumps = @jumps_for(wish)
   judged = as_judged(jumps, wish.approvals)
   chosen = planner.choose_jumps(@grid, judged, @rate, wish.frames, wish.tolerance)
@@ -237,6 +238,9 @@ export fn Tune.plan(self, wish: Wish) -> Route fails OutOfReach | BadSetting {
   if limits != Limits {} and not (wish.is_met_by(planned) and limits.are_kept_by(planned)) {
     within = planner.choose_jumps_within(limits, @grid, judged, @rate, wish.frames, wish.tolerance)
     planned = @route_by(within, jumps)
+
+    // That the searches keep the limits isn't proved, so the claims on limits rest on this check.
+    // Only a bug in a search could fail it, and then an error is better than the route.
     if not limits.are_kept_by(planned) { panic("the search went over a limit") }
   }
 

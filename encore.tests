@@ -227,7 +227,7 @@ fn reach(tune: Tune, wish: Wish) -> Size {
   tune.plan(wish).frames() catch OutOfReach(e) { e.nearest }
 }
 
-// Says that the wish's route came from the look for a smoother one.
+// Says that the wish's route came from the smoothing search.
 fn has_smoothed_route(tune: Tune, wish: Wish) -> Bool {
   planned = tune.plan(wish) catch OutOfReach(_) { return false }
   judged = as_judged(tune.jumps_for(wish), wish.approvals)
@@ -245,7 +245,7 @@ test "whatever the settings, the nearest can be had, and a listener hears no rul
   starts = tune.grid.phrase_starts
   frames = reach(tune, wish)
 
-  // Any length can be had to the frame, unless it came from the look for a smoother route.
+  // Any length can be had to the frame, unless it came from the smoothing search.
   leeway = if has_smoothed_route(tune, wish) { 5 } else { 0 }
   expect tune.plan(Wish { ..wish, frames, tolerance: leeway }) succeeds
 

@@ -158,7 +158,7 @@ fn planned_length(grid: Grid, jumps: [Jump], wanted: Size, tolerance: Size) -> I
   grid.frames + taken.sum(next => grid.beats[next.from] - grid.beats[next.to])
 }
 
-// Says that `choose_jumps` has its route from the look for a smoother one.
+// Says that `choose_jumps` has its route from the smoothing search.
 pub fn is_smoothed(
   grid: Grid,
   jumps: [Jump],
@@ -184,7 +184,7 @@ test "with uneven beats, no route is nearer, unless the miss is within an eighth
     length = planned_length(grid, jumps, wanted, tolerance)
     expect (length - wanted).abs() <= max(least, max(tolerance, 12))
 
-    // Any length can be had to the frame, unless it came from the look for a smoother route.
+    // Any length can be had to the frame, unless it came from the smoothing search.
     slack = if is_smoothed(grid, jumps, 100, wanted, tolerance) { 12 } else { 0 }
     expect (planned_length(grid, jumps, length, slack) - length).abs() <= slack
   }
@@ -214,7 +214,7 @@ fn repeats_for(added: Size, tolerance: Size) -> List<Size> {
   choose_jumps(Grid.new(962, beats, [0]), jumps, rate, 962 + added, tolerance)
 }
 
-// The first search alone ends more than a second short.
+// The narrow search alone ends more than a second short.
 test "a length is reached even if every repeat on the way loses to a smoother one" {
   expect repeats_for(30 * 162, 0) == List.filled(30, 1)
 }
@@ -327,7 +327,7 @@ fn every_plain_length(plays: Size, splices: Int, grid: Grid, jumps: [Jump]) -> L
   routes.map(found => found.1)
 }
 
-// On tunes this small the first search misses nothing, so the plain one is called by itself.
+// On tunes this small the plays search misses nothing, so the plain search is called by itself.
 fn plain_length(limits: Limits, grid: Grid, jumps: [Jump], wanted: Size, miss: Int) -> Int {
   goal = Goal { wanted, tolerance: 0, rate: 100 }
   taken = search_plain(limits, Course(grid, jumps, 100), goal, miss).taken.map(at => jumps[at])

@@ -1,4 +1,4 @@
-// What the search keeps true, for the proof of the planner's claims. None of this runs.
+// What the searches keep true, for the proof of the planner's claims. None of this runs.
 
 part of planner
 

@@ -1,4 +1,4 @@
-// The search for a plain route, which misses none however few plays are allowed.
+// The plain search, which misses no plain route however few plays are allowed.
 //
 // In a plain route, each jump goes back far enough to be taken twice running, and no two different
 // jumps repeat the same beat. So each may be taken until its own beats have had all their plays,

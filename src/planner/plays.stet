@@ -1,4 +1,4 @@
-// The search within most plays, which may miss a route.
+// The plays search, which keeps within most plays and most splices, and may miss a route.
 //
 // With a limit on plays, a way's future depends on all that it has played. There are too many such
 // pasts to follow. So it follows the smoothest, earliest and latest ways to reach a beat in each

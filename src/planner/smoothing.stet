@@ -1,4 +1,4 @@
-// The look for a far smoother route, once a wish has been met.
+// The smoothing search, which looks for a far smoother route once a wish has been met.
 //
 // The narrow and wide searches keep few ways in each tick. So a smooth way that would have ended
 // just inside the tolerance can be lost, and leave only a route of many short repeats. Here a way

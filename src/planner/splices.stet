@@ -1,4 +1,4 @@
-// The search within most splices, which misses no route.
+// The splices search, which keeps within most splices and misses no route.
 //
 // Like the wide search, it follows the smoothest, earliest and latest ways to reach a beat in each
 // tick. But a way only gives up its place to ones with no more splices. So any way that it drops

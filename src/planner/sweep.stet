@@ -1,7 +1,7 @@
-// The sweep through the ticks that the searches for most splices, most plays and a smoother route
-// all make. Each decides for itself what a way carries, and which ways are worth following.
+// The sweep through the ticks that the smoothing, plays and splices searches all make. Each
+// decides for itself what a way carries, and which ways are worth following.
 //
-// They follow many more ways than the usual search does, so theirs only stop at the beats where a
+// They follow many more ways than the wide search does, so theirs only stop at the beats where a
 // jump leaves or lands.
 
 part of planner
