@@ -101,11 +101,10 @@ pub fn choose_jumps_within(
   claim (grid.frames + added_by(result, grid, jumps) - wanted).abs()
     <= max(tolerance, (grid.frames - wanted).abs())
 
-  course = Course(grid, jumps, rate)
   goal = Goal { wanted, tolerance, rate }
   splices = limits.most_splices()
 
-  listed = shortlist(limits, course)
+  listed = shortlist(limits, grid, jumps)
   few = listed.map(at => jumps[at])
   short = Course(grid, few, rate)
   (first, flanks) = if limits.plays is some(plays) {
@@ -118,9 +117,10 @@ pub fn choose_jumps_within(
   prove added_by(taken, grid, jumps) == added_by(first.taken, grid, few)
   prove added_by(first.taken, grid, few) == short.added_by(first.taken)
 
-  if first.rank.excess == 0 or flanks.are_close(course.tick) { return taken }
+  if first.rank.excess == 0 or flanks.are_close(short.tick) { return taken }
   if limits.plays is none and few.size == jumps.size { return taken }
 
+  course = Course(grid, jumps, rate)
   miss = tolerance + first.rank.excess
   full = if limits.plays is none {
     search_splices(course, goal, splices, miss).0

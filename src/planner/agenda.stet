@@ -11,8 +11,8 @@ trait Cell: Owned + Copy {
 // There's a row for each tick from `first_tick` on, which is either empty or has a cell for each
 // stop.
 type Agenda<Kept: Cell> {
-  // The beats at which ways wait, in order.
-  stops: List<Size>,
+  // How many stops there are, which are the beats at which ways wait.
+  width: Size,
   first_tick: Size = 0,
   rows: Deque<List<Kept>> = Deque(),
 }
@@ -22,7 +22,7 @@ inline fn Agenda.cell(edit self, tick: Int, stop: Size) -> edit Kept {
   ahead = tick - @first_tick
   while @rows.size <= ahead { @rows.push_back([]) }
   edit row = @rows[ahead]
-  if row.is_empty() { row = List.filled(@stops.size, Kept.empty()) }
+  if row.is_empty() { row = List.filled(@width, Kept.empty()) }
   row[stop]
 }
 

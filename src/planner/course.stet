@@ -51,7 +51,7 @@ fn Course.new(grid: Grid, jumps: [Jump], rate: SampleRate) -> Course {
 }
 
 // How many frames longer a jump makes the tune. It's negative for a jump ahead.
-fn Course.frames_back(self, jump: Jump) -> Int { @grid.beats[jump.from] - @grid.beats[jump.to] }
+fn frames_back(jump: Jump, grid: Grid) -> Int { grid.beats[jump.from] - grid.beats[jump.to] }
 
 fn cost_of(jump: Jump) -> F64 { jump_cost + F64(jump.difference) }
 

@@ -61,16 +61,20 @@ spec fn Agenda.way_at(self, row: Int, stop: Int, place: Int) -> Way? {
 }
 
 // Says that each way waits at a stop that it does reach.
-spec fn Agenda.is_sound(self, trail: Trail) -> Bool {
+spec fn Agenda.is_sound(self, stops: [Int], trail: Trail) -> Bool {
   every row: Int, stop: Int, place: Int {
     if @way_at(row, stop, place) is some(way) {
-      0 <= stop < @stops.size and trail.leads_to(way, @stops[stop])
+      0 <= stop < stops.size and trail.leads_to(way, stops[stop])
     }
   }
 }
 
+spec fn Race.is_sound(self) -> Bool {
+  @agenda.is_sound(range_list(0, @trail.course.grid.beats.size), @trail)
+}
+
 spec fn Sweep.brings(self, way: Way, stop: Int) -> Bool {
-  0 <= stop < @agenda.stops.size and @trail.leads_to(way, @agenda.stops[stop])
+  0 <= stop < @stops.size and @trail.leads_to(way, @stops[stop])
 }
 
 spec fn Sweep.brings_all(self, walks: [Walk<Used>], stop: Int) -> Bool {

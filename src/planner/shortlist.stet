@@ -7,16 +7,15 @@ const shortlisted = 300
 
 // The positions of the jumps on the shortlist. Each is the smoothest of some that add about as
 // much, and the longest in each direction stay, so much the same lengths are within reach.
-fn shortlist(limits: Limits, course: Course) -> List<Size> {
-  claim every at in result { at < course.jumps.size }
+fn shortlist(limits: Limits, grid: Grid, jumps: [Jump]) -> List<Size> {
+  claim every at in result { at < jumps.size }
 
-  jumps = course.jumps
   var all: List<Size> = List.filled_by(jumps.size, at => at)
 
   // With a single splice, each jump is only tried once.
   if jumps.size <= shortlisted or limits.most_splices() < 2 { return all }
 
-  all.sort_by(at => course.frames_back(jumps[at]))
+  all.sort_by(at => frames_back(jumps[at], grid))
   var listed: List<Size> = [all[0], all[all.size - 1]]
   for part in 0..shortlisted {
     alike = all[part * all.size / shortlisted..(part + 1) * all.size / shortlisted]

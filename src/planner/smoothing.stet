@@ -59,7 +59,7 @@ data Ceiling { goal: Goal, cost: F64, per_frame: F64 }
 fn Ceiling.new(course: Course, goal: Goal, cost: F64) -> Ceiling {
   var per_frame = F64.max_value()
   for jump in course.jumps {
-    added = course.frames_back(jump)
+    added = frames_back(jump, course.grid)
     if added > 0 { per_frame = min(per_frame, cost_of(jump) / F64(added)) }
   }
 

@@ -50,7 +50,7 @@ fn Reach.new(course: Course, goal: Goal, miss: Int) -> Reach {
   tick = course.tick
   var stride = 1
   for jump in course.jumps {
-    stride = max(stride, course.frames_back(jump).ceil_div(tick))
+    stride = max(stride, frames_back(jump, course.grid).ceil_div(tick))
   }
 
   Reach { tick, needed: (goal.wanted - max(miss, max(goal.tolerance, tick))) / tick, stride }
@@ -65,7 +65,7 @@ fn miss_by_one_jump(course: Course, wanted: Size, most_splices: Int) -> Int {
   lacking = max(wanted - grid.frames, 0)
   var miss = (wanted - grid.frames).abs()
   for jump in course.jumps {
-    added = course.frames_back(jump)
+    added = frames_back(jump, grid)
     if jump.to + settling_beats > jump.from or added < course.tick { continue }
 
     times = min((lacking + added / 2) / added, most_splices)

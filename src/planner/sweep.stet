@@ -23,13 +23,15 @@ Crowd<Used: Owned + Copy> is Cell {
 type Sweep<Used: Owned + Copy> {
   trail: Trail,
   agenda: Agenda<Crowd<Used>>,
+  // The beats at which walks wait, in order.
+  stops: List<Size>,
   // How many frames each stop's ticks are ahead of the playing time.
   leads: List<Int>,
   // How many times it has been through the stops, and where it is in the current round.
   rounds: Size = 0,
   next_stop: Size = 0,
 }
-  claim @agenda.stops.is_sorted() and @agenda.is_sound(@trail)
+  claim @stops.is_sorted() and @agenda.is_sound(@stops, @trail)
 
 // Which of the walks that reach a stop meet there: those that are due in the same tick, or those
 // whose routes would end in the same tick.
@@ -43,7 +45,8 @@ fn Sweep.new(course: Course, goal: Goal, meeting: Meeting, take nothing: Used) -
     :by_length => (course.grid.frames - course.grid.beats[beat]) % course.tick
   })
 
-  var sweep = Sweep<Used> { trail: Trail(course, goal), agenda: Agenda { stops }, leads }
+  agenda = Agenda<Crowd<Used>> { width: stops.size }
+  var sweep = Sweep { trail: Trail(course, goal), agenda, stops, leads }
   sweep.add(0, Walk { way: sweep.trail.first_way(), used: nothing })
   sweep
 }
@@ -86,12 +89,12 @@ fn Sweep.is_over(self) -> Bool {
   @agenda.rows.is_empty() or @trail.is_over_at(@agenda.first_tick - 2)
 }
 
-fn Sweep.beat_at(self, stop: Size) -> Size { @agenda.stops[stop] }
+fn Sweep.beat_at(self, stop: Size) -> Size { @stops[stop] }
 
 // The first stop that isn't before this beat, if there is one.
 fn Sweep.stop_from(self, beat: Size) -> Size? {
-  stop = @agenda.stops.partition_point(other => other < beat)
-  if stop < @agenda.stops.size { stop } else { none }
+  stop = @stops.partition_point(other => other < beat)
+  if stop < @stops.size { stop } else { none }
 }
 
 // The first stop from which a leap may be followed by another, if there is one.
@@ -110,7 +113,7 @@ fn Sweep.land(edit self, leap: Leap, stop: Size, take used: Used) {
 fn Sweep.play_on(edit self, stop: Size, take walk: Walk<Used>) {
   proved require @brings(walk.way, stop)
 
-  if stop + 1 == @agenda.stops.size { return }
+  if stop + 1 == @stops.size { return }
   way = @trail.course.play_on(walk.way, @beat_at(stop), @beat_at(stop + 1))
   @add(stop + 1, Walk { way, used: walk.used })
 }

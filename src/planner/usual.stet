@@ -30,7 +30,7 @@ fn search_usual(course: Course, goal: Goal) -> Found {
 fn search_lanes<n>(course: Course, goal: Goal, lanes: [Lane; n]) -> Found {
   claim is_ranked(result.taken, result.rank, goal, course)
 
-  agenda = Agenda<Leaders<n>> { stops: List.filled_by(course.grid.beats.size, beat => beat) }
+  agenda = Agenda<Leaders<n>> { width: course.grid.beats.size }
   var race = Race { lanes, trail: Trail(course, goal), agenda }
   _ = offer(edit race.agenda, race.trail.first_way(), 0, lanes, course.tick)
 
@@ -52,9 +52,7 @@ fn search_lanes<n>(course: Course, goal: Goal, lanes: [Lane; n]) -> Found {
 
 // A search in which a way is only followed if it leads in some lane. Every beat is a stop.
 type Race<n> { lanes: [Lane; n], trail: Trail, agenda: Agenda<Leaders<n>> }
-  claim @agenda.stops.size == @trail.course.grid.beats.size
-  claim every stop, beat in @agenda.stops { beat == stop }
-  claim @agenda.is_sound(@trail)
+  claim @is_sound()
 
 // Plays on to the next beat, and takes each jump that leaves from this one. This and `offer` are
 // inline, since calling them would take half as many instructions again.
@@ -67,7 +65,7 @@ inline fn Race.follow(edit self, way: Way, beat: Size) {
   }
 
   for exit in course.exits[beat] {
-    invariant @agenda.is_sound(@trail) and @trail.leads_to(way, beat)
+    invariant @is_sound() and @trail.leads_to(way, beat)
 
     leap = @trail.leap(way, exit)
     @trail.consider(leap)
