@@ -47,8 +47,8 @@ Settings:
 The choice of route:
 - Within the tolerance, few and smooth jumps count for more than the exact length. A tune that's near
   enough already is usually left alone.
-- With a tolerance of an eighth of a second or more, a route that meets the wish gives way to one that's a
-  third smoother. That one's length may be refused when it's asked for with no tolerance.
+- With a tolerance of an eighth of a second or more, the planner looks again for a route that's a third
+  smoother. The length of a route from that look may be refused when it's asked for with no tolerance.
 - If the usual route breaks most plays or most splices, and over 300 jumps are on offer, a route through a
   shortlist of them is given if it meets the wish, though a smoother one may exist.
 
