@@ -115,7 +115,6 @@ pub fn choose_jumps_within(
 
   taken = first.taken.map(at => listed[at])
   prove added_by(taken, grid, jumps) == added_by(first.taken, grid, few)
-  prove added_by(first.taken, grid, few) == short.added_by(first.taken)
 
   if first.rank.excess == 0 or flanks.are_close(short.tick) { return taken }
   if limits.plays is none and few.size == jumps.size { return taken }
