@@ -143,8 +143,8 @@ These hold of every route that `plan` returns:
 - `route.most_plays()` is the number of times that its most-played beat is played.
 - The sound is cut exactly on the jumps' beats. Jumps are at least eight beats apart, and at least a
   quarter of a second, though a long crossfade may fill all of that time.
-- Everything up to the end of the first phrase, and everything from the start of the last, is rendered
-  bit for bit at the two ends of the longer tune.
+- The opening and the ending are rendered bit for bit at the two ends of the longer tune. The opening is
+  everything up to the end of the first phrase, and the ending is everything from the start of the last.
 - Outside the crossfades, every rendered sample is a bit-for-bit copy of the one that the route names,
   whatever the buffer's size or starting frame.
 - If you don't set `crossfade`, each crossfade lasts 20 ms. If the beat before either end of the jump is
